@@ -1,0 +1,15 @@
+# Notes
+
+## Open questions
+- **Can a passed server still fail?** SPEC.md makes only "failed" final, and says that a single failure fails a server. So a failure that arrives after a pass fails it, and "passed" means "passed on what has arrived so far".
+- **Who says which tests are required?** The operator does, when starting the collector, and one list covers all servers. After a restart with another list, every server that hasn't failed is judged by the new one. So a longer list can take a passed server back to pending, and a shorter one can pass a pending server.
+- **Does the failure of a test that isn't required count?** Yes, since "a single failure fails it", and a misspelled test name mustn't hide one.
+- **How does a reworked server get a second burn-in?** It can't under the same serial number, since nothing clears a failure.
+
+## Rules that must always hold
+1. A server with a failure is failed, and stays failed whatever arrives later.
+2. A server that is missing any required test is never passed. With no failure, it's pending until the last of them passes.
+3. A failed verdict cites the first failure received, and a passed one cites the last required test to pass.
+4. The rework list has every failed server once, and no other.
+5. A result that was acknowledged is never lost, even if the power fails.
+6. The answers given to concurrent askers fit some one-at-a-time order of the results.
