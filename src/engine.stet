@@ -1,0 +1,34 @@
+// Keeps the Book on disk as a log of results. One task runs all requests, one at a time, and none
+// is answered until everything that it saw has been saved.
+import error
+import server/state_machine
+import ./results { Report }
+import ./verdicts { Book }
+
+// The engine wants a type for refusals, but the Book accepts every result.
+pub data Refusal {}
+
+pub data Query {}
+pub data Finding {}
+
+pub type Request = state_machine.Call<Report, Query>
+pub type Reply = state_machine.Reply<Int, Refusal, Finding>
+
+pub shared port Engine = state_machine.Machine<Book, Report, Query, Int, Refusal, Finding>
+
+// Loads what's saved in `folder`, and runs the engine until `serve` returns.
+pub fn run(folder: Path, serve: concurrent fn() fails error.Error) {
+  state_machine.run(
+    Engine,
+    folder,
+    Book.new,
+    execute: (book, report) => book.record(report),
+    look_up: (_, _) => Finding {},
+    serve: serve,
+  )
+}
+
+// Runs the requests in order, with one wait for the disk, and returns a reply for each.
+pub fn call_all(take requests: List<Request>) -> List<Reply> {
+  state_machine.call_all(Engine, requests)
+}

@@ -1,0 +1,29 @@
+// The exit code is 2 for a bad option, 3 if the data is in use, 4 if it's damaged, and 1 for any
+// other failure.
+import cli
+import net
+import sockets
+import system
+import tasks
+import server/state_machine
+import ./clients
+import ./engine { Engine }
+
+// Collects burn-in results from test nodes, and gives each server's verdict.
+data Options is cli.Cli {
+  listen: net.Address,  // where nodes and technicians connect
+  data: cli.File,       // the folder that holds the results
+}
+
+fn serve(address: net.Address) {
+  socket = net.listen(address.host, address.port)
+  port = Sockets.local_address(socket)?.endpoint()?.port else panic("a TCP listener has a port")
+  Console.line("listening on {address.line_with_port(port)}")
+  tasks.cancel_when(() => clients.serve(socket), () => _ = Signal.wait_for_term())
+}
+
+fn main() {
+  system.private_file_modes()  // so that this machine's other users can't read what it saves
+  options = cli.read<Options>("burnin")
+  with Engine = state_machine.new() { engine.run(options.data.path(), () => serve(options.listen)) }
+}

@@ -1,0 +1,38 @@
+// Turns lines into requests, and replies into lines. README.md describes the protocol.
+import ./engine { Reply, Request }
+import ./results { Name, Outcome, Report, Serial }
+
+pub const max_line_size = 1_024
+
+// Every error ends its connection.
+pub const bad_request: Str = "ERR bad\n"
+const unavailable: Str = "ERR down\n"
+
+pub fn parse(line: [u8]) -> Request? {
+  match (try line.utf8()).words().list() {
+    ["RESULT", serial, test_name, outcome, node] => :execute(Report {
+      serial: try parse_serial(serial),
+      test_name: try Name.of(test_name),
+      outcome: try parse_outcome(outcome),
+      node: try Name.of(node),
+    })
+    else => none
+  }
+}
+
+fn parse_serial(word: Str) -> Serial? { Serial.of(word.upper_ascii()) }
+
+table parse_outcome(word: Str) -> Outcome? {
+  "PASS" => :passed
+  "FAIL" => :failed
+  else   => none
+}
+
+pub fn format(reply: Reply) -> Text {
+  match reply {
+    :answered(number) => "OK {number}\n"
+    :looked_up(_) => panic("there are no queries yet")
+    :refused(_) => panic("the Book accepts every result")
+    :failed(_) => unavailable
+  }
+}
