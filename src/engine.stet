@@ -2,28 +2,34 @@
 // is answered until everything that it saw has been saved.
 import error
 import server/state_machine
-import ./results { Report }
-import ./verdicts { Book }
+import ./results { Report, Serial }
+import ./verdicts { Book, Plan, Verdict }
 
 // The engine wants a type for refusals, but the Book accepts every result.
 pub data Refusal {}
 
-pub data Query {}
-pub data Finding {}
+pub type Query = verdict(Serial)
+pub type Finding = verdict(Verdict)
 
 pub type Request = state_machine.Call<Report, Query>
 pub type Reply = state_machine.Reply<Int, Refusal, Finding>
 
 pub shared port Engine = state_machine.Machine<Book, Report, Query, Int, Refusal, Finding>
 
+fn look_up(book: Book, plan: Plan, query: Query) -> Finding {
+  match query {
+    :verdict(serial) => :verdict(book.verdict(serial, plan))
+  }
+}
+
 // Loads what's saved in `folder`, and runs the engine until `serve` returns.
-pub fn run(folder: Path, serve: concurrent fn() fails error.Error) {
+pub fn run(folder: Path, plan: Plan, serve: concurrent fn() fails error.Error) {
   state_machine.run(
     Engine,
     folder,
     Book.new,
     execute: (book, report) => book.record(report),
-    look_up: (_, _) => Finding {},
+    look_up: (book, query) => look_up(book, plan, query),
     serve: serve,
   )
 }

@@ -8,11 +8,20 @@ import tasks
 import server/state_machine
 import ./clients
 import ./engine { Engine }
+import ./results { Name }
+import ./verdicts { Plan }
 
 // Collects burn-in results from test nodes, and gives each server's verdict.
 data Options is cli.Cli {
   listen: net.Address,  // where nodes and technicians connect
   data: cli.File,       // the folder that holds the results
+  tests: Text,          // the tests that every server has to pass, such as memory,disk,thermal
+}
+
+fn parse_plan(text: Str) -> Plan? {
+  var names = List<Name>()
+  for word in text.split(',') { names.push_unique(try Name.of(word)) }
+  Plan.of(names)
 }
 
 fn serve(address: net.Address) {
@@ -25,5 +34,9 @@ fn serve(address: net.Address) {
 fn main() {
   system.private_file_modes()  // so that this machine's other users can't read what it saves
   options = cli.read<Options>("burnin")
-  with Engine = state_machine.new() { engine.run(options.data.path(), () => serve(options.listen)) }
+  plan = parse_plan(options.tests)
+    else fail cli.invalid("burnin", "--tests takes names with commas between them, and no spaces")
+  with Engine = state_machine.new() {
+    engine.run(options.data.path(), plan, () => serve(options.listen))
+  }
 }

@@ -1,15 +1,46 @@
 // These tests run the real main on a simulated network, disk and clock.
-import server/scenarios { close, power_loss, start, write_bytes }
+import server/scenarios { close, power_loss, start, send_sigterm, write_bytes }
+import ./model
 
 with scenarios
 
 fn with_server(scenario: fn()) {
-  scenarios.run(main, settings: ["--listen", "127.0.0.1:8090", "--data", "data"], scenario)
+  scenarios.run(
+    main,
+    settings: ["--listen", "127.0.0.1:8090", "--data", "data", "--tests", "memory,disk"],
+    scenario,
+  )
 }
 
 // Sends text on the named connection, which stays open, and returns what comes back.
 fn send(connection: Str, text: Str) -> Text {
   write_bytes(connection, text, 10s).bytes().utf8_lossy()
+}
+
+expect parse_plan("memory,disk,memory") is some(plan) and plan == ["memory", "disk"]
+
+test "a list of tests with a blank or a space in it is refused" {
+  expect parse_plan(each("", "memory,", "memory,,disk", "memory, disk")) is none
+}
+
+test "a server is pending until its last required test passes" {
+  with_server(() => {
+    expect send("technician", "VERDICT S1\n") == "PENDING memory disk\n"
+    expect send("a", "RESULT S1 disk PASS a\n") == "OK 1\n"
+    expect send("technician", "VERDICT S1\n") == "PENDING memory\n"
+    expect send("b", "RESULT S1 memory PASS b\n") == "OK 2\n"
+    expect send("technician", "VERDICT S1\n") == "PASSED 2 memory b\n"
+  })
+}
+
+test "passes that arrive after a reconnection don't overturn a failure" {
+  with_server(() => {
+    expect send("a", "RESULT S1 memory PASS a\n") == "OK 1\n"
+    close("a")
+    expect send("b", "RESULT s1 disk FAIL b\n") == "OK 2\n"
+    expect send("a", "RESULT S1 memory PASS a\nRESULT S1 disk PASS a\n") == "OK 3\nOK 4\n"
+    expect send("technician", "VERDICT S1\nVERDICT s1\n") == "FAILED 2 disk b\nFAILED 2 disk b\n"
+  })
 }
 
 test "results are numbered in the order received, even across a power failure" {
@@ -40,5 +71,33 @@ test "a bad line closes its connection, and the lines after it aren't run" {
     expect reply.bytes() == "OK 1\nERR bad\n"
     expect reply.is_closed()
     expect send("b", "RESULT S2 disk PASS b\n") == "OK 2\n"
+  })
+}
+
+type Step = report(model.Result) | lose_power | restart
+type Steps = List<Step> where it.size <= 16
+
+test "the server agrees with the model, across restarts" (steps: Steps) {
+  with_server(() => {
+    var history = List<model.Result>()
+    for index, step in steps {
+      match step {
+        :report(result) => {
+          history.push(result)
+          expect send("node-{index}", result.line()) == "OK {history.size}\n"
+        }
+        :lose_power => {
+          power_loss()
+          start([])
+        }
+        :restart => {
+          send_sigterm()
+          start([])
+        }
+      }
+
+      expect send("technician-{index}", "VERDICT s1\nVERDICT s2\n")
+        == model.verdict(history, :s1) + model.verdict(history, :s2)
+    }
   })
 }

@@ -1,6 +1,7 @@
 // Turns lines into requests, and replies into lines. README.md describes the protocol.
 import ./engine { Reply, Request }
-import ./results { Name, Outcome, Report, Serial }
+import ./results { Citation, Name, Outcome, Report, Serial }
+import ./verdicts { Verdict }
 
 pub const max_line_size = 1_024
 
@@ -16,6 +17,7 @@ pub fn parse(line: [u8]) -> Request? {
       outcome: try parse_outcome(outcome),
       node: try Name.of(node),
     })
+    ["VERDICT", serial] => :look_up(:verdict(try parse_serial(serial)))
     else => none
   }
 }
@@ -31,8 +33,20 @@ table parse_outcome(word: Str) -> Outcome? {
 pub fn format(reply: Reply) -> Text {
   match reply {
     :answered(number) => "OK {number}\n"
-    :looked_up(_) => panic("there are no queries yet")
+    :looked_up(:verdict(verdict)) => format_verdict(verdict)
     :refused(_) => panic("the Book accepts every result")
     :failed(_) => unavailable
   }
+}
+
+fn format_verdict(verdict: Verdict) -> Text {
+  match verdict {
+    :pending(missing) => "PENDING {missing.join(" ")}\n"
+    :passed(citation) => "PASSED {format_citation(citation)}\n"
+    :failed(citation) => "FAILED {format_citation(citation)}\n"
+  }
+}
+
+fn format_citation(citation: Citation) -> Text {
+  "{citation.number} {citation.test_name} {citation.node}"
 }

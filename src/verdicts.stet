@@ -1,8 +1,19 @@
 // The results that can decide a verdict. Nothing here waits, and no other module can change them.
 import bytes { Bytes }
-import ./results { Citation, Report, Serial }
+import ./results { Citation, Name, Report, Serial }
 
-pub type Book { result_count: Int = 0, first_failures: Map<Serial, Citation> = Map() }
+// The tests that a server has to pass. If there were none, it would pass with nothing to cite.
+pub type Plan = List<Name> where it.size > 0
+
+pub type Verdict = pending(missing: List<Name>) | passed(Citation) | failed(Citation)
+
+// Only firsts are kept, so a repeated result changes nothing and takes no room. Verdicts aren't
+// stored, so they always follow the Plan that's in force.
+pub type Book {
+  result_count: Int = 0,
+  first_failures: Map<Serial, Citation> = Map(),
+  first_passes: Map<(Serial, Name), Citation> = Map(),
+}
 
 pub Book is Bytes
 
@@ -11,13 +22,21 @@ pub fn Book.new() -> Book { Book {} }
 // Returns the result's number.
 pub fn Book.record(edit self, report: Report) -> Int {
   @result_count += 1
-  if report.outcome is :failed and not @first_failures.has(report.serial) {
-    @first_failures[report.serial] = Citation {
-      number: @result_count,
-      test_name: report.test_name,
-      node: report.node,
-    }
+  citation = Citation { number: @result_count, test_name: report.test_name, node: report.node }
+  match report.outcome {
+    :failed => _ = @first_failures.get_or_insert(report.serial, citation)
+    :passed => _ = @first_passes.get_or_insert((report.serial, report.test_name), citation)
   }
 
   @result_count
+}
+
+pub fn Book.verdict(self, serial: Serial, plan: Plan) -> Verdict {
+  if @first_failures.get(serial) is some(failure) { return :failed(failure) }
+
+  missing = plan.filter(test_name => not @first_passes.has((serial, test_name)))
+  if not missing.is_empty() { return :pending(missing) }
+
+  passes = plan.map(test_name => @first_passes[(serial, test_name)])
+  :passed(passes.max_by(pass => pass.number) else panic("a plan has at least one test"))
 }

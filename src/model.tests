@@ -1,0 +1,30 @@
+// A slow, plain model, written from SPEC.md's words. It keeps every result, reads them from the
+// start for each answer, and calls nothing of the program's.
+
+// There are few of each, so that generated results often overlap. `fan` isn't required.
+pub type Server = s1 | s2
+pub type Test = memory | disk | fan
+pub type Node = a | b
+
+pub data Result { server: Server, test_kind: Test, has_passed: Bool, node: Node }
+
+pub fn Result.line(self) -> Text {
+  "RESULT {@server.name} {@test_kind.name} {if @has_passed { "PASS" } else { "FAIL" }} {@node.name}\n"
+}
+
+// The reply to `VERDICT server`.
+pub fn verdict(history: [Result], server: Server) -> Text {
+  var missing: List<Test> = [:memory, :disk], last_pass = ""
+  for index, result in history {
+    if result.server != server { continue }
+    citation = "{index + 1} {result.test_kind.name} {result.node.name}"
+    if not result.has_passed { return "FAILED {citation}\n" }
+    if missing.find(result.test_kind) is some(position) {
+      _ = missing.remove(position)
+      last_pass = citation
+    }
+  }
+
+  if missing.is_empty() { return "PASSED {last_pass}\n" }
+  "PENDING {missing.map(kind => kind.name).join(" ")}\n"
+}

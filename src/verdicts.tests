@@ -1,0 +1,41 @@
+import ./results { Outcome }
+
+const burn_in: Plan = ["memory", "disk"]
+
+// The Book after these results for the server S1.
+fn book_of(outcomes: [(Name, Outcome)]) -> Book {
+  var book = Book.new()
+  for (test_name, outcome) in outcomes {
+    _ = book.record(Report { serial: "S1", test_name, outcome, node: "a" })
+  }
+
+  book
+}
+
+test "a failed verdict cites the first failure, whatever follows" {
+  book = book_of([("disk", :failed), ("disk", :passed), ("memory", :passed), ("memory", :failed)])
+  expect book.verdict("S1", burn_in) is :failed(Citation { number: 1, .. })
+  expect book.verdict("S2", burn_in) == :pending(["memory", "disk"])
+}
+
+test "a failure after a pass fails the server, even if its test isn't required" {
+  book = book_of([("disk", :passed), ("memory", :passed), (each("disk", "fan"), :failed)])
+  expect book.verdict("S1", burn_in) is :failed(Citation { number: 3, .. })
+}
+
+test "a repeated or unrequired pass doesn't stand in for a missing one" {
+  book = book_of([("disk", :passed), ("disk", :passed), ("fan", :passed)])
+  expect book.verdict("S1", burn_in) == :pending(["memory"])
+}
+
+test "a passed verdict goes on citing the result that completed it" {
+  book = book_of([("memory", :passed), ("disk", :passed), ("memory", :passed), ("disk", :passed)])
+  expect book.verdict("S1", burn_in)
+    == :passed(Citation { number: 2, test_name: "disk", node: "a" })
+}
+
+test "a server is judged by the plan in force" {
+  book = book_of([("memory", :passed), ("fan", :passed), ("disk", :passed)])
+  expect book.verdict("S1", ["memory", "disk", "thermal"]) == :pending(["thermal"])
+  expect book.verdict("S1", ["memory", "fan"]) is :passed(Citation { number: 2, .. })
+}
