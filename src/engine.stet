@@ -3,13 +3,13 @@
 import error
 import server/state_machine
 import ./results { Report, Serial }
-import ./verdicts { Book, Plan, Verdict }
+import ./verdicts { Book, Page, Plan, Verdict }
 
 // The engine wants a type for refusals, but the Book accepts every result.
 pub data Refusal {}
 
-pub type Query = verdict(Serial)
-pub type Finding = verdict(Verdict)
+pub type Query = verdict(Serial) | rework(skip: Size)
+pub type Finding = verdict(Verdict) | rework(Page)
 
 pub type Request = state_machine.Call<Report, Query>
 pub type Reply = state_machine.Reply<Int, Refusal, Finding>
@@ -19,6 +19,7 @@ pub shared port Engine = state_machine.Machine<Book, Report, Query, Int, Refusal
 fn look_up(book: Book, plan: Plan, query: Query) -> Finding {
   match query {
     :verdict(serial) => :verdict(book.verdict(serial, plan))
+    :rework(skip) => :rework(book.rework_page(skip))
   }
 }
 

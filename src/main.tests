@@ -43,6 +43,20 @@ test "passes that arrive after a reconnection don't overturn a failure" {
   })
 }
 
+test "the rework list comes in pages, which stay in step as more servers fail" {
+  with_server(() => {
+    serials = List.filled_by(1_000, i => "S{i}")
+    _ = send("a", serials.map(serial => "RESULT {serial} disk FAIL a\n").join(""))
+    expect send("technician", "REWORK\n") == "{serials.join("\n")}\nEND 1000\n"
+
+    expect send("a", "RESULT A disk FAIL a\nRESULT S0 memory FAIL a\n") == "OK 1001\nOK 1002\n"
+    expect send("technician", "REWORK\n") == "{serials.join("\n")}\nMORE 1000\n"
+    expect send("technician", "REWORK 1000\n") == "A\nEND 1001\n"
+    expect send("technician", "REWORK 1001\n") == "END 1001\n"
+    expect send("technician", "REWORK {Size.largest()}\n") == "END 1001\n"
+  })
+}
+
 test "results are numbered in the order received, even across a power failure" {
   with_server(() => {
     expect send("a", "RESULT S1 disk PASS a\nRESULT S1 memory FAIL a\r\n") == "OK 1\nOK 2\n"
@@ -96,8 +110,8 @@ test "the server agrees with the model, across restarts" (steps: Steps) {
         }
       }
 
-      expect send("technician-{index}", "VERDICT s1\nVERDICT s2\n")
-        == model.verdict(history, :s1) + model.verdict(history, :s2)
+      expect send("technician-{index}", "VERDICT s1\nVERDICT s2\nREWORK\n")
+        == model.verdict(history, :s1) + model.verdict(history, :s2) + model.rework_list(history)
     }
   })
 }

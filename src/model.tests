@@ -28,3 +28,13 @@ pub fn verdict(history: [Result], server: Server) -> Text {
   if missing.is_empty() { return "PASSED {last_pass}\n" }
   "PENDING {missing.map(kind => kind.name).join(" ")}\n"
 }
+
+// The reply to `REWORK`.
+pub fn rework_list(history: [Result]) -> Text {
+  var lines = List<Text>()
+  for result in history {
+    if not result.has_passed { lines.push_unique("{result.server.name.upper_ascii()}\n") }
+  }
+
+  "{lines.join("")}END {lines.size}\n"
+}

@@ -1,7 +1,7 @@
 // Turns lines into requests, and replies into lines. README.md describes the protocol.
 import ./engine { Reply, Request }
 import ./results { Citation, Name, Outcome, Report, Serial }
-import ./verdicts { Verdict }
+import ./verdicts { Page, Verdict }
 
 pub const max_line_size = 1_024
 
@@ -18,6 +18,8 @@ pub fn parse(line: [u8]) -> Request? {
       node: try Name.of(node),
     })
     ["VERDICT", serial] => :look_up(:verdict(try parse_serial(serial)))
+    ["REWORK"] => :look_up(:rework(0))
+    ["REWORK", skip] => :look_up(:rework(try Size.of(try skip.parse_digits(10))))
     else => none
   }
 }
@@ -34,6 +36,7 @@ pub fn format(reply: Reply) -> Text {
   match reply {
     :answered(number) => "OK {number}\n"
     :looked_up(:verdict(verdict)) => format_verdict(verdict)
+    :looked_up(:rework(page)) => format_page(page)
     :refused(_) => panic("the Book accepts every result")
     :failed(_) => unavailable
   }
@@ -49,4 +52,12 @@ fn format_verdict(verdict: Verdict) -> Text {
 
 fn format_citation(citation: Citation) -> Text {
   "{citation.number} {citation.test_name} {citation.node}"
+}
+
+// Only the last line has a space in it, so no serial number can be taken for it.
+fn format_page(page: Page) -> Text {
+  var output = ""
+  for serial in page.serials { output.add("{serial}\n") }
+  output.add("{if page.has_more { "MORE" } else { "END" }} {page.end}\n")
+  output
 }

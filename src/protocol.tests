@@ -15,5 +15,7 @@ test "a name has 1 to 64 printable ASCII characters" {
 
 expect parse("RESULT S1 disk pass a") is none
 expect parse("RESULT S1 disk PASS a extra") is none
+expect parse("REWORK -1") is none
+expect parse("REWORK 99999999999999999999") is none
 
 test "no line makes the parser panic" (line: [u8]) { _ = parse(line) }

@@ -2,10 +2,15 @@
 import bytes { Bytes }
 import ./results { Citation, Name, Report, Serial }
 
+const page_size = 1_000
+
 // The tests that a server has to pass. If there were none, it would pass with nothing to cite.
 pub type Plan = List<Name> where it.size > 0
 
 pub type Verdict = pending(missing: List<Name>) | passed(Citation) | failed(Citation)
+
+// Part of the rework list. `end` is how many servers the list has up to the end of this page.
+pub data Page { serials: List<Serial>, end: Size, has_more: Bool }
 
 // Only firsts are kept, so a repeated result changes nothing and takes no room. Verdicts aren't
 // stored, so they always follow the Plan that's in force.
@@ -39,4 +44,14 @@ pub fn Book.verdict(self, serial: Serial, plan: Plan) -> Verdict {
 
   passes = plan.map(test_name => @first_passes[(serial, test_name)])
   :passed(passes.max_by(pass => pass.number) else panic("a plan has at least one test"))
+}
+
+// Lists the failed servers after the first `skip`, in the order in which they failed. That list
+// only grows at its end, so a reader who goes page by page misses none and sees none twice.
+pub fn Book.rework_page(self, skip: Size) -> Page {
+  total = @first_failures.size
+  end = min(skip + page_size, total)
+  var serials = List<Serial>()
+  for position in skip..end { serials.push(@first_failures.key_at(position)) }
+  Page { serials, end, has_more: end < total }
 }
