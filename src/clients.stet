@@ -14,31 +14,43 @@ const limits: conns.Limits = conns.Limits {
   write_timeout: 60s,
 }
 
+// This bounds how long one client's backlog can delay the others, and how much it can be owed.
+const max_requests_per_turn = 64
+
 type ClientId = Int
 
 type Client {
   lines: streams.LineReader = streams.LineReader.new(protocol.max_line_size),
   unread: List<u8> = [],
   has_finished_sending: Bool = false,
+  wants_turn: Bool = false,
+  // Replies that its connection had no room for. It gets no turn until they've been sent.
+  held_output: Text = "",
 }
 
 // Why a client's turn ended.
-type TurnEnd = needs_input | end_of_input | bad_line
+type TurnEnd = needs_input | used_up | end_of_input | bad_line
 
 // One client's part of a round.
 data Turn { id: ClientId, request_count: Size, end: TurnEnd }
 
-// Adds the client's waiting requests to `requests`.
+fn Client.is_ready(self) -> Bool { @wants_turn and @held_output.is_empty() }
+
+// Adds one turn's worth of the client's requests to `requests`.
 fn Client.read_requests(edit self, edit requests: List<Request>) -> TurnEnd {
-  loop {
+  for _ in 0..max_requests_per_turn {
     // A line with no ending is never run, since a broken connection may have cut it short.
     has_line = @lines.next_from_buffer(edit @unread, ended: false) catch _ { return :bad_line }
     if not has_line {
       return if @has_finished_sending { :end_of_input } else { :needs_input }
     }
 
-    requests.push(protocol.parse(@lines.line()) else return :bad_line)
+    request = protocol.parse(@lines.line()) else return :bad_line
+    requests.push(request)
+    if request is :look_up(:rework(_)) { break }  // A page is large, so a turn has one at most.
   }
+
+  :used_up
 }
 
 type Clients {
@@ -52,7 +64,8 @@ type Clients {
 pub fn serve(socket: net.Conn) {
   var clients = Clients {}
   while not tasks.is_canceled() {
-    clients.connections.wait_and_accept([socket.id()])
+    timeout = if clients.active.any((_, client) => client.is_ready()) { 0s } else { forever }
+    tasks.limit_waits(timeout, () => clients.connections.wait_and_accept([socket.id()]))
     clients.handle_events()
     clients.run_round()
   }
@@ -65,11 +78,15 @@ fn Clients.handle_events(edit self) {
         @last_id += 1
         if @connections.add(@last_id, take connection) { @active[@last_id] = Client {} }
       }
-      :data(id, bytes) => if edit @active.get(id) is some(client) { client.unread.append(bytes) }
+      :data(id, bytes) => if edit @active.get(id) is some(client) {
+        client.unread.append(bytes)
+        client.wants_turn = true
+      }
       :read_closed(id) => if edit @active.get(id) is some(client) {
         client.has_finished_sending = true
+        client.wants_turn = true
       }
-      :writable(_) => {}
+      :writable(id) => @send_held_output(id)
       :closed(id, _) => _ = @active.swap_remove(id)
     }
   }
@@ -78,6 +95,7 @@ fn Clients.handle_events(edit self) {
 fn Clients.run_round(edit self) {
   var requests = List<Request>(), turns = List<Turn>()
   for id, edit client in @active {
+    if not client.is_ready() { continue }
     earlier_count = requests.size
     end = client.read_requests(edit requests)
     turns.push(Turn { id, request_count: requests.size - earlier_count, end })
@@ -92,15 +110,32 @@ fn Clients.run_round(edit self) {
 }
 
 fn Clients.finish_turn(edit self, turn: Turn, replies: [Reply]) {
-  var output = ""
-  for reply in replies { output.add(protocol.format(reply)) }
-  if turn.end is :bad_line { output.add(protocol.bad_request) }
+  edit client = @active[turn.id]
+  client.wants_turn = turn.end is :used_up
+  for reply in replies { client.held_output.add(protocol.format(reply)) }
 
-  if @connections.send(turn.id, output) is :full { @connections.abort(turn.id) }
-  if turn.end is not :needs_input { @close(turn.id) }
+  match turn.end {
+    :needs_input | :used_up => @send_held_output(turn.id)
+    :end_of_input => @close(turn.id)
+    :bad_line => {
+      client.held_output.add(protocol.bad_request)
+      @close(turn.id)
+    }
+  }
 }
 
+// Nothing more is read from a client that has requests or replies waiting, so neither can pile up.
+fn Clients.send_held_output(edit self, id: ClientId) {
+  edit client = @active.get(id) else return
+  if @connections.send(id, client.held_output) is not :full { client.held_output = "" }
+  @connections.pause(id, client.wants_turn or not client.held_output.is_empty())
+}
+
+// Closes a connection once the client has been sent all of its replies.
 fn Clients.close(edit self, id: ClientId) {
+  client = @active.swap_remove(id) else panic("only an active client is closed")
+  @connections.set_max_unsent(id, Size.largest())  // There's no later chance to send these.
+  _ = @connections.send(id, client.held_output)
+  @connections.pause(id, false)
   @connections.close(id)
-  _ = @active.swap_remove(id)
 }

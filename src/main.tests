@@ -1,5 +1,5 @@
 // These tests run the real main on a simulated network, disk and clock.
-import server/scenarios { close, power_loss, start, send_sigterm, write_bytes }
+import server/scenarios { close, power_loss, start, send_sigterm, wait, write_bytes }
 import ./model
 
 with scenarios
@@ -85,6 +85,43 @@ test "a bad line closes its connection, and the lines after it aren't run" {
     expect reply.bytes() == "OK 1\nERR bad\n"
     expect reply.is_closed()
     expect send("b", "RESULT S2 disk PASS b\n") == "OK 2\n"
+  })
+}
+
+test "a node's long backlog is acknowledged in order" {
+  with_server(() => {
+    expect send("a", "RESULT S1 disk PASS a\n".repeat(500))
+      == List.filled_by(500, i => "OK {i + 1}\n").join("")
+  })
+}
+
+test "a client that stops reading holds up nobody else, and loses no reply" {
+  with_server(() => {
+    serials = List.filled_by(200, i => i.zero_pad(64))
+    _ = send("a", serials.map(serial => "RESULT {serial} disk FAIL a\n").join(""))
+
+    slow = net.connect("127.0.0.1", 8090)
+    slow.add("REWORK\n".repeat(40))
+    slow.add("RESULT S1 disk PASS slow\n")
+    Net.shutdown(slow)
+    wait(5s)
+
+    // The slow client's result is still waiting behind its unread replies.
+    expect send("a", "RESULT S1 memory PASS a\n") == "OK 201\n"
+
+    var received = List<u8>()
+    while slow.next() is some(chunk) { received.extend(chunk) }
+    expect received.utf8_lossy() == "{serials.join("\n")}\nEND 200\n".repeat(40) + "OK 202\n"
+  })
+}
+
+test "a silent connection is closed after ten minutes" {
+  with_server(() => {
+    expect send("a", "RESULT S1 di") == ""
+    wait(9m)
+    expect not write_bytes("a", "", 1s).is_closed()
+    wait(1m)
+    expect write_bytes("a", "", 1s).is_closed()
   })
 }
 
