@@ -17,6 +17,8 @@ const limits: conns.Limits = conns.Limits {
 // This bounds how long one client's backlog can delay the others, and how much it can be owed.
 const max_requests_per_turn = 64
 
+const shutdown_timeout = 4s  // how long clients have to read their last replies
+
 type ClientId = Int
 
 type Client {
@@ -67,8 +69,13 @@ pub fn serve(socket: net.Conn) {
     timeout = if clients.active.any((_, client) => client.is_ready()) { 0s } else { forever }
     tasks.limit_waits(timeout, () => clients.connections.wait_and_accept([socket.id()]))
     clients.handle_events()
-    clients.run_round()
+
+    // A shutdown lets the round finish, so that the results that it saves are acknowledged.
+    tasks.uncanceled(forever, () => clients.run_round())
   }
+
+  Net.close(socket)
+  tasks.uncanceled(shutdown_timeout, () => clients.close_all())
 }
 
 fn Clients.handle_events(edit self) {
@@ -112,7 +119,15 @@ fn Clients.run_round(edit self) {
 fn Clients.finish_turn(edit self, turn: Turn, replies: [Reply]) {
   edit client = @active[turn.id]
   client.wants_turn = turn.end is :used_up
-  for reply in replies { client.held_output.add(protocol.format(reply)) }
+  for reply in replies {
+    client.held_output.add(protocol.format(reply))
+
+    // Closing keeps a node's later results from running ahead of the one that it has to resend.
+    if reply is :failed(failure) {
+      Log.line("can't serve a request: {failure}")
+      return @close(turn.id)
+    }
+  }
 
   match turn.end {
     :needs_input | :used_up => @send_held_output(turn.id)
@@ -138,4 +153,12 @@ fn Clients.close(edit self, id: ClientId) {
   _ = @connections.send(id, client.held_output)
   @connections.pause(id, false)
   @connections.close(id)
+}
+
+fn Clients.close_all(edit self) {
+  for id in @active.keys() { @close(id) }
+  while not @connections.is_empty() and not tasks.is_canceled() {
+    @connections.wait()
+    @handle_events()
+  }
 }

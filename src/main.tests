@@ -1,5 +1,7 @@
 // These tests run the real main on a simulated network, disk and clock.
-import server/scenarios { close, power_loss, start, send_sigterm, wait, write_bytes }
+import server/scenarios {
+  checkpoint, close, power_loss, set_disk_fault, start, send_sigterm, wait, write_bytes,
+}
 import ./model
 
 with scenarios
@@ -150,5 +152,67 @@ test "the server agrees with the model, across restarts" (steps: Steps) {
       expect send("technician-{index}", "VERDICT s1\nVERDICT s2\nREWORK\n")
         == model.verdict(history, :s1) + model.verdict(history, :s2) + model.rework_list(history)
     }
+  })
+}
+
+test "a result that can't be saved isn't acknowledged, and can be sent again" {
+  with_server(() => {
+    expect send("a", "RESULT S1 disk PASS a\n") == "OK 1\n"
+    set_disk_fault(:full)
+    reply = write_bytes("a", "RESULT S1 memory FAIL a\nRESULT S1 memory PASS a\n", 1m)
+    expect reply.bytes() == "ERR down\n"
+    expect reply.is_closed()
+    expect send("technician", "VERDICT S1\n") == "PENDING memory\n"
+
+    set_disk_fault(:ok)
+    wait(10s)
+    expect send("a-again", "RESULT S1 memory FAIL a\n") == "OK 2\n"
+    expect send("technician", "VERDICT S1\n") == "FAILED 2 memory a\n"
+  })
+}
+
+test "a shutdown acknowledges the result that's being saved, and doesn't wait for a client" {
+  with_server(() => {
+    idle = net.connect("127.0.0.1", 8090)
+    idle.add("VERDICT S")
+    since = checkpoint()
+    set_disk_fault(:slow(500ms))
+    (reply, _) = tasks.all(
+      () => send("a", "RESULT S1 disk FAIL a\n"),
+      () => {
+        wait(100ms)
+        send_sigterm()
+      },
+    )
+    expect reply == "OK 1\n"
+    expect since.exit_codes() == [0]
+    expect checkpoint().at - since.at < 10_000
+  })
+}
+
+// This runs many times, each with another fault: a crash, a power loss, a full disk or a failed
+// sync, at each write in turn.
+test "whatever fails, a failure that was acknowledged or reported is never overturned" {
+  with_server(() => {
+    expect send("a", "RESULT S1 memory PASS a\n") == "OK 1\n"
+    (acknowledgment, seen) = simulate(() => {
+      replies = tasks.all(
+        () => send("b", "RESULT S1 disk FAIL b\n"),
+        () => send("technician", "VERDICT S1\n"),
+      )
+      send_sigterm()  // This takes a snapshot, which can fail too.
+      start([])
+      replies
+    })
+
+    late_pass = send("c", "RESULT S1 disk PASS c\n")
+    power_loss()
+    start([])
+
+    outcome = (late_pass, send("after", "VERDICT S1\nREWORK\n"))
+    was_saved = outcome == ("OK 3\n", "FAILED 2 disk b\nS1\nEND 1\n")
+    was_dropped = outcome == ("OK 2\n", "PASSED 2 disk c\nEND 0\n")
+    was_told = acknowledgment.starts_with("OK") or seen.starts_with("FAILED")
+    expect was_saved or (was_dropped and not was_told)
   })
 }
