@@ -1,0 +1,106 @@
+// Nodes and technicians call the real server at once, and some one-at-a-time order of their
+// requests has to explain every reply.
+import concurrency_check { Call, Timing }
+import sim
+import tasks
+import server/scenarios { write_bytes_until }
+import ./main
+import ./model
+
+with scenarios
+
+type Request = report(model.Result) | verdict(model.Server) | rework
+
+fn Request.line(self) -> Text {
+  match self {
+    :report(result) => result.line()
+    :verdict(server) => "VERDICT {server.name}\n"
+    :rework => "REWORK\n"
+  }
+}
+
+// Applies a call to the model, and returns whether the model gives the same reply.
+fn fits(edit history: List<model.Result>, call: Call<Request, Text>) -> Bool {
+  expected: Text = match call.request {
+    :report(result) => {
+      history.push(result)
+      "OK {history.size}\n"
+    }
+    :verdict(server) => model.verdict(history, server)
+    :rework => model.rework_list(history)
+  }
+
+  call.result == expected
+}
+
+// Most requests are about one server and most results pass, so that all three verdicts come up.
+fn random_request(is_node: Bool) -> Request {
+  server: model.Server = if Sim.below(5) == 0 { :s2 } else { :s1 }
+  if not is_node {
+    return if Sim.below(4) == 0 { :rework } else { :verdict(server) }
+  }
+
+  :report(model.Result {
+    server,
+    test_kind: sim.one_of(model.Test.all),
+    has_passed: Sim.below(5) > 0,
+    node: sim.one_of(model.Node.all),
+  })
+}
+
+// Returns none if the server couldn't say whether the request took effect.
+fn send(connection: Str, request: Request) -> Text? {
+  reply = write_bytes_until(connection, request.line(), 1m, part => part.bytes().ends_with("\n"))
+  text = reply.bytes().utf8_lossy()
+  if text == "" or text == "ERR down\n" { none } else { text }
+}
+
+// Three nodes and two technicians each make three requests. A client whose request gets no answer
+// uses a new connection for the next.
+fn run_clients() -> List<List<Call<Request, Text>>> {
+  pace = Timing { gaps: [0s, 1ms, 5ms] }
+  tasks.map_index(5, client => {
+    var calls = List<Call<Request, Text>>()
+    for _ in 0..3 {
+      connection = "client-{client}-{calls.count(call => call.result is none)}"
+      request = random_request(is_node: client < 3)
+      calls.push(concurrency_check.call_or_unknown(request, pace, each => send(connection, each)))
+    }
+
+    calls
+  })
+}
+
+// Asks for everything once the clients have finished, so that a lost result is noticed too.
+fn read_back() -> List<Call<Request, Text>> {
+  requests: List<Request> = [:verdict(:s1), :verdict(:s2), :rework]
+  requests.map(request => concurrency_check.call(request, Timing { gaps: [1ms] }, each => {
+    send("auditor", each) else panic("a healthy server didn't answer")
+  }))
+}
+
+fn expect_some_order_fits(take clients: List<List<Call<Request, Text>>>) {
+  clients.push(read_back())
+  calls = concurrency_check.merge(clients)
+  expect concurrency_check.find_violation(List<model.Result>(), calls, fits) is none
+}
+
+fn with_server(scenario: fn()) {
+  scenarios.run(
+    main.main,
+    settings: ["--listen", "127.0.0.1:8090", "--data", "data", "--tests", "memory,disk"],
+    scenario,
+  )
+}
+
+test "concurrent clients are all answered, as if one at a time" {
+  with_server(() => {
+    clients = simulate(only: [], run_clients)
+    expect clients.all(calls => calls.all(call => call.result is not none))
+    expect_some_order_fits(clients)
+  })
+}
+
+test "concurrent clients' answers fit one order through crashes and disk failures" {
+  with_server(() => expect_some_order_fits(simulate(run_clients)))
+}
