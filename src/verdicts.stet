@@ -1,6 +1,8 @@
 // The results that can decide a verdict. Nothing here waits, and no other module can change them.
+part verdict_proofs
+
 import bytes { Bytes }
-import ./results { Citation, Name, Report, Serial }
+import ./results { Citation, Name, Outcome, Report, Serial }
 
 const page_size = 1_000
 
@@ -26,6 +28,17 @@ pub fn Book.new() -> Book { Book {} }
 
 // Returns the result's number.
 pub fn Book.record(edit self, report: Report) -> Int {
+  claim result == @result_count == old @result_count + 1
+
+  // A failed server never ships, and its verdict goes on citing the same result.
+  claim every serial: Serial {
+    every plan: Plan {
+      if (old self).verdict(serial, plan) is :failed(citation) {
+        @verdict(serial, plan) == :failed(citation)
+      }
+    }
+  }
+
   @result_count += 1
   citation = Citation { number: @result_count, test_name: report.test_name, node: report.node }
   match report.outcome {

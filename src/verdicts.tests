@@ -1,5 +1,3 @@
-import ./results { Outcome }
-
 const burn_in: Plan = ["memory", "disk"]
 
 // The Book after these results for the server S1.
