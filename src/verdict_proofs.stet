@@ -69,6 +69,14 @@ pub proof fn verdicts_follow_the_history(history: [Report], serial: Serial, plan
   }
 }
 
+// The whole list that `rework_page` gives a part of.
+spec fn Book.rework_list(self) -> [Serial] { @first_failures.keys() }
+
+pub proof fn rework_list_has_each_failed_server_once(book: Book, serial: Serial, plan: Plan) {
+  claim book.rework_list().count(listed => listed == serial)
+    == if book.verdict(serial, plan) is :failed(_) { 1 } else { 0 }
+}
+
 // ## How a Book relates to its history
 
 // Whether the Book holds just the firsts among the first `count` results.

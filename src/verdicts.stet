@@ -39,6 +39,9 @@ pub fn Book.record(edit self, report: Report) -> Int {
     }
   }
 
+  // The rework list only grows at its end, so a reader who goes page by page misses nothing.
+  claim @rework_list().first_items((old self).rework_list().size) == (old self).rework_list()
+
   @result_count += 1
   citation = Citation { number: @result_count, test_name: report.test_name, node: report.node }
   match report.outcome {
@@ -50,6 +53,8 @@ pub fn Book.record(edit self, report: Report) -> Int {
 }
 
 pub fn Book.verdict(self, serial: Serial, plan: Plan) -> Verdict {
+  claim never panics
+
   if @first_failures.get(serial) is some(failure) { return :failed(failure) }
 
   missing = plan.filter(test_name => not @first_passes.has((serial, test_name)))
@@ -59,9 +64,15 @@ pub fn Book.verdict(self, serial: Serial, plan: Plan) -> Verdict {
   :passed(passes.max_by(pass => pass.number) else panic("a plan has at least one test"))
 }
 
-// Lists the failed servers after the first `skip`, in the order in which they failed. That list
-// only grows at its end, so a reader who goes page by page misses none and sees none twice.
+// Lists the failed servers after the first `skip`, in the order in which they failed.
 pub fn Book.rework_page(self, skip: Size) -> Page {
+  claim never panics
+
+  spec all = @rework_list()
+  claim result.serials == all[min(skip, all.size)..result.end]
+  claim result.has_more == (result.end < all.size)
+  claim if result.has_more { result.serials.size == page_size }
+
   total = @first_failures.size
   end = min(skip + page_size, total)
   var serials = List<Serial>()
