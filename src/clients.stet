@@ -17,6 +17,9 @@ const limits: conns.Limits = conns.Limits {
 // This bounds how long one client's backlog can delay the others, and how much it can be owed.
 const max_requests_per_turn = 64
 
+// A flood of new connections mustn't keep a round from starting.
+const max_accepts_per_round = 256
+
 const shutdown_timeout = 4s  // how long clients have to read their last replies
 
 type ClientId = Int
@@ -66,9 +69,7 @@ type Clients {
 pub fn serve(socket: net.Conn) {
   var clients = Clients {}
   while not tasks.is_canceled() {
-    timeout = if clients.active.any((_, client) => client.is_ready()) { 0s } else { forever }
-    tasks.limit_waits(timeout, () => clients.connections.wait_and_accept([socket.id()]))
-    clients.handle_events()
+    clients.gather(socket)
 
     // A shutdown lets the round finish, so that the results that it saves are acknowledged.
     tasks.uncanceled(forever, () => clients.run_round())
@@ -76,6 +77,19 @@ pub fn serve(socket: net.Conn) {
 
   Net.close(socket)
   tasks.uncanceled(shutdown_timeout, () => clients.close_all())
+}
+
+// Waits until there's something to do. One wait accepts only one connection, so this goes on while
+// there are more. Otherwise, when racks reconnect together, each node would wait a round longer
+// than the one before it.
+fn Clients.gather(edit self, socket: net.Conn) {
+  for _ in 0..max_accepts_per_round {
+    newest_id = @last_id
+    timeout = if @active.any((_, client) => client.is_ready()) { 0s } else { forever }
+    tasks.limit_waits(timeout, () => @connections.wait_and_accept([socket.id()]))
+    @handle_events()
+    if @last_id == newest_id { return }
+  }
 }
 
 fn Clients.handle_events(edit self) {
@@ -88,6 +102,7 @@ fn Clients.handle_events(edit self) {
       :data(id, bytes) => if edit @active.get(id) is some(client) {
         client.unread.append(bytes)
         client.wants_turn = true
+        @connections.pause(id, true)  // until it has had its turn
       }
       :read_closed(id) => if edit @active.get(id) is some(client) {
         client.has_finished_sending = true

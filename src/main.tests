@@ -97,6 +97,22 @@ test "a node's long backlog is acknowledged in order" {
   })
 }
 
+test "nodes that reconnect together don't each wait a round longer than the last" {
+  with_server(() => {
+    set_disk_fault(:slow(100ms))
+    busy = net.connect("127.0.0.1", 8090)
+
+    // This keeps every round waiting for the disk.
+    busy.add("RESULT S disk PASS a\n".repeat(2_000))
+    wait(200ms)
+
+    since = checkpoint()
+    replies = tasks.map_index(50, i => send("node-{i}", "RESULT S{i} disk PASS a\n"))
+    expect replies.all(reply => reply.starts_with("OK "))
+    expect checkpoint().at - since.at < 1_000
+  })
+}
+
 test "a client that stops reading holds up nobody else, and loses no reply" {
   with_server(() => {
     serials = List.filled_by(200, i => i.zero_pad(64))
