@@ -1,0 +1,103 @@
+// Runs the built server on real sockets and a real disk. 500 nodes stream the results of 100,000
+// servers with the longest names allowed, the server is killed, and a technician reads them back.
+import exec
+import net
+import settings
+import streams
+import tasks
+
+const node_count = 500
+const servers_per_node = 200
+
+type Session { socket: net.Conn, lines: streams.LineReader = streams.LineReader.new(1_024) }
+
+fn Session.new(port: net.Port) -> Session { Session { socket: net.connect("127.0.0.1", port) } }
+
+fn Session.read_line(edit self) -> Text {
+  if not @socket.next_line(edit @lines) { panic("the server closed the connection") }
+  @lines.line().utf8_lossy()
+}
+
+fn start(port: net.Port) -> exec.Child {
+  program = Env.get("PROGRAM") else panic("PROGRAM isn't set")
+  command = exec.any_program(program, [
+    "--listen",
+    "127.0.0.1:{port}",
+    "--data",
+    "data",
+    "--tests",
+    "memory,disk",
+  ])
+  :started(server) = exec.start(command, exec.Start { output: :pipe, error: :inherit })
+    else panic("the server didn't start")
+  if Exec.stream(server, :output)?.next() is none { panic("the server didn't start") }
+  server
+}
+
+data Expected { serial: Text, verdict: Text }
+
+// Every tenth server fails its disk test, and then passes it too late.
+fn run_node(port: net.Port, node: Int) -> List<Expected> {
+  var session = Session(port), expected = List<Expected>()
+  name = node.zero_pad(64)
+  serials = List.filled_by(servers_per_node, i => (node * servers_per_node + i).zero_pad(64))
+
+  var results = ""
+  for index, serial in serials {
+    results.add("RESULT {serial} memory PASS {name}\n")
+    results.add("RESULT {serial} disk {if index % 10 == 0 { "FAIL" } else { "PASS" }} {name}\n")
+    results.add("RESULT {serial} disk PASS {name}\n")
+  }
+
+  session.socket.add(results)
+  for index, serial in serials {
+    numbers = List.filled_by(3, _ => read_acknowledgment(edit session))
+    word = if index % 10 == 0 { "FAILED" } else { "PASSED" }
+    expected.push(Expected { serial, verdict: "{word} {numbers[1]} disk {name}" })
+  }
+
+  expected
+}
+
+fn read_acknowledgment(edit session: Session) -> Int {
+  line = session.read_line()
+  line.strip_prefix("OK ")?.to_int() else panic("a result wasn't acknowledged")
+}
+
+fn check_verdicts(edit session: Session, servers: [Expected]) {
+  for batch in servers.chunks(200) {
+    session.socket.add(batch.map(server => "VERDICT {server.serial}\n").join(""))
+    for server in batch {
+      if session.read_line() != server.verdict { panic("a verdict is wrong") }
+    }
+  }
+}
+
+fn read_rework_list(edit session: Session) -> List<Text> {
+  var serials = List<Text>()
+  session.socket.add("REWORK\n")
+  loop {
+    match session.read_line().words().list() {
+      [serial] => serials.push(serial)
+      ["MORE", skip] => session.socket.add("REWORK {skip}\n")
+      ["END", _] => return serials
+      else => panic("a page of the rework list is malformed")
+    }
+  }
+}
+
+fn main() {
+  port = settings.port("PORT") else panic("PORT isn't set")
+  first_run = start(port)
+  servers = tasks.map_index(node_count, node => run_node(port, node)).flat_map(rack => rack)
+  _ = exec.stop(first_run, :kill, 10s)
+
+  second_run = start(port)
+  var technician = Session(port)
+  check_verdicts(edit technician, servers)
+  failed =
+    servers.filter(server => server.verdict.starts_with("FAILED")).map(server => server.serial)
+  if read_rework_list(edit technician).sorted() != failed { panic("the rework list is wrong") }
+
+  if exec.stop(second_run, :term, 30s) is not :exited(0) { panic("the server didn't stop cleanly") }
+}
