@@ -1,6 +1,54 @@
 # Burn-in verdict collector
 
-A TCP server that collects burn-in results from test nodes.
+A TCP server that collects burn-in results from many test nodes at once. It tells technicians whether a server has passed, has failed or is pending, and lists the failed ones for rework. A failure is final, and every pass or failure cites the result that decided it.
 
     stet build
     tmp/main --listen 127.0.0.1:7070 --data data --tests memory,disk,thermal
+
+`--tests` names the tests that every server has to pass, and `--data` is the folder for the results. There's no sign-in or encryption, so listen only on a network that you trust.
+
+With the collector running, try this in bash:
+
+    exec 3<>/dev/tcp/127.0.0.1/7070
+    printf '%s\n' 'RESULT SN1 memory PASS rack4' 'VERDICT SN1' 'RESULT SN1 disk FAIL rack4' \
+      'RESULT SN1 disk PASS rack4' 'VERDICT SN1' 'REWORK' >&3
+    head -n 7 <&3
+
+It prints:
+
+    OK 1
+    PENDING disk thermal
+    OK 2
+    OK 3
+    FAILED 2 disk rack4
+    SN1
+    END 1
+
+## The protocol
+A request is one line of words, which ends in LF or CR LF. A client may send many without waiting, as long as it reads the replies, which come in the same order.
+
+| Request | Reply |
+|-|-|
+| `RESULT serial test PASS node`, or with `FAIL` | `OK number`, once it's on disk. Results are numbered in the order received |
+| `VERDICT serial` | `FAILED number test node` or `PASSED number test node`, which cite the deciding result, or `PENDING` and the missing tests |
+| `REWORK` | Up to 1,000 failed serial numbers, one to a line, in the order in which they failed. The last line is `END total`, or `MORE n` if the list goes on |
+| `REWORK n` | The same, after the first n |
+
+A serial number, a test or a node is 1 to 64 printable ASCII characters, with no spaces. Serial numbers ignore case.
+
+`ERR bad` answers a line that isn't a request, and `ERR down` means that the collector can't save, as when its disk is full. Either closes the connection. **A node must reconnect and resend, in order, every result that didn't get `OK`.** Sending one twice is harmless.
+
+## Running it
+- It serves 4,000 connections at once, and further ones wait. Allow it a few more open files than that.
+- Nothing is ever deleted. A million servers with three tests each took 1.2 GB of memory at the peak, 150 MB of disk, and 2 s to load.
+- SIGTERM stops it cleanly. Do that before an upgrade, since after a crash only the same build will load the data.
+- Once it has data, set `DATA_THERE=1`, so that a mistyped `--data` can't start it with no failures on record.
+
+## What's proved, and what's tested
+These are proved of the code that decides verdicts (src/verdicts.stet), for every sequence of results and every list of required tests:
+- A server is failed exactly when it has a failure. No later result changes that verdict, or what it cites.
+- It's passed exactly when it has no failure and every required test has passed. Otherwise it's pending, and the verdict names just the missing tests.
+- A failed verdict cites the server's first failure, and a passed one cites the result that left no required test missing.
+- The rework list has each failed server once, and no other. It only grows at its end, and each page is the part of it that was asked for.
+
+The rest is only tested: reading requests and writing replies, slow clients, shutdown, that acknowledged results survive crashes, power failures and a failing disk, and that concurrent clients' answers fit a one-at-a-time order.
