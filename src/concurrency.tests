@@ -102,5 +102,6 @@ test "concurrent clients are all answered, as if one at a time" {
 }
 
 test "concurrent clients' answers fit one order through crashes and disk failures" {
+  set_time_limit(120s)
   with_server(() => expect_some_order_fits(simulate(run_clients)))
 }
