@@ -4,8 +4,8 @@ import concurrency_check { Call, Timing }
 import sim
 import tasks
 import server/scenarios { write_bytes_until }
-import ./main
 import ./model
+import ./scenes { with_server }
 
 with scenarios
 
@@ -83,14 +83,6 @@ fn expect_some_order_fits(take clients: List<List<Call<Request, Text>>>) {
   clients.push(read_back())
   calls = concurrency_check.merge(clients)
   expect concurrency_check.find_violation(List<model.Result>(), calls, fits) is none
-}
-
-fn with_server(scenario: fn()) {
-  scenarios.run(
-    main.main,
-    settings: ["--listen", "127.0.0.1:8090", "--data", "data", "--tests", "memory,disk"],
-    scenario,
-  )
 }
 
 test "concurrent clients are all answered, as if one at a time" {

@@ -1,23 +1,11 @@
 // These tests run the real main on a simulated network, disk and clock.
 import server/scenarios {
-  checkpoint, close, power_loss, set_disk_fault, start, send_sigterm, wait, write_bytes,
+  checkpoint, close, kill, power_loss, set_disk_fault, start, send_sigterm, wait, write_bytes,
 }
 import ./model
+import ./scenes { arguments, send, with_server }
 
 with scenarios
-
-fn with_server(scenario: fn()) {
-  scenarios.run(
-    main,
-    settings: ["--listen", "127.0.0.1:8090", "--data", "data", "--tests", "memory,disk"],
-    scenario,
-  )
-}
-
-// Sends text on the named connection, which stays open, and returns what comes back.
-fn send(connection: Str, text: Str) -> Text {
-  write_bytes(connection, text, 10s).bytes().utf8_lossy()
-}
 
 expect parse_plan("memory,disk,memory") is some(plan) and plan == ["memory", "disk"]
 
@@ -143,30 +131,77 @@ test "a silent connection is closed after ten minutes" {
   })
 }
 
-type Step = report(model.Result) | lose_power | restart
+// A clean stop leaves the results in a snapshot, and the other two leave them in the log.
+type Stop = clean | killed | power_failure
+
+fn restart(stop: Stop, tests: Str) {
+  match stop {
+    :clean => send_sigterm()
+    :killed => kill()
+    :power_failure => power_loss()
+  }
+
+  start(arguments(tests))
+}
+
+test "after a restart with another list of tests, a failure stays and the rest are judged anew" {
+  stop = each(Stop.all)
+  with_server(() => {
+    results = """
+      RESULT BAD memory PASS a
+      RESULT BAD disk FAIL a
+      RESULT BAD thermal PASS a
+      RESULT TWO memory PASS a
+      RESULT TWO disk PASS a
+      RESULT ONE memory PASS a
+      RESULT ALL memory PASS a
+      RESULT ALL disk PASS a
+      RESULT ALL thermal PASS a
+      """
+    expect send("node", "{results}\n").ends_with("OK 9\n")
+
+    failed = "VERDICT BAD\nREWORK\n"
+    others = "VERDICT ONE\nVERDICT TWO\nVERDICT ALL\n"
+    expect send("first", others) == "PENDING disk\nPASSED 5 disk a\nPASSED 8 disk a\n"
+
+    restart(stop, "memory,disk,thermal")
+    expect send("longer", failed) == "FAILED 2 disk a\nBAD\nEND 1\n"
+    expect send("longer", others) == "PENDING disk thermal\nPENDING thermal\nPASSED 9 thermal a\n"
+
+    // BAD has passed all that this list requires, and the test that it failed isn't on it.
+    restart(stop, "memory")
+    expect send("shorter", failed) == "FAILED 2 disk a\nBAD\nEND 1\n"
+    expect send("shorter", others) == "PASSED 6 memory a\nPASSED 4 memory a\nPASSED 7 memory a\n"
+
+    restart(stop, "memory,disk")
+    expect send("again", failed) == "FAILED 2 disk a\nBAD\nEND 1\n"
+    expect send("again", others) == "PENDING disk\nPASSED 5 disk a\nPASSED 8 disk a\n"
+  })
+}
+
+type Required = List<model.Test> where 1 <= it.size <= 3
+type Step = report(model.Result) | restart(Stop, Required)
 type Steps = List<Step> where it.size <= 16
 
-test "the server agrees with the model, across restarts" (steps: Steps) {
+test "the server agrees with the model, across restarts with any list of tests" (steps: Steps) {
   with_server(() => {
-    var history = List<model.Result>()
+    var history = List<model.Result>(), required = model.usual_tests
     for index, step in steps {
       match step {
         :report(result) => {
           history.push(result)
           expect send("node-{index}", result.line()) == "OK {history.size}\n"
         }
-        :lose_power => {
-          power_loss()
-          start([])
-        }
-        :restart => {
-          send_sigterm()
-          start([])
+        :restart(stop, tests) => {
+          required = tests
+          restart(stop, tests.map(kind => kind.name).join(","))
         }
       }
 
       expect send("technician-{index}", "VERDICT s1\nVERDICT s2\nREWORK\n")
-        == model.verdict(history, :s1) + model.verdict(history, :s2) + model.rework_list(history)
+        == model.verdict(history, :s1, required)
+          + model.verdict(history, :s2, required)
+          + model.rework_list(history)
     }
   })
 }

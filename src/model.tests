@@ -1,10 +1,12 @@
 // A slow, plain model, written from SPEC.md's words. It keeps every result, reads them from the
 // start for each answer, and calls nothing of the program's.
 
-// There are few of each, so that generated results often overlap. `fan` isn't required.
+// There are few of each, so that generated results often overlap. `fan` isn't usually required.
 pub type Server = s1 | s2
 pub type Test = memory | disk | fan
 pub type Node = a | b
+
+pub const usual_tests: List<Test> = [:memory, :disk]
 
 pub data Result { server: Server, test_kind: Test, has_passed: Bool, node: Node }
 
@@ -13,8 +15,9 @@ pub fn Result.line(self) -> Text {
 }
 
 // The reply to `VERDICT server`.
-pub fn verdict(history: [Result], server: Server) -> Text {
-  var missing: List<Test> = [:memory, :disk], last_pass = ""
+pub fn verdict(history: [Result], server: Server, required: [Test] = usual_tests) -> Text {
+  var missing = List<Test>(), last_pass = ""
+  for kind in required { missing.push_unique(kind) }
   for index, result in history {
     if result.server != server { continue }
     citation = "{index + 1} {result.test_kind.name} {result.node.name}"

@@ -1,0 +1,19 @@
+// What the tests of the running server share. They run the real main on a simulated network, disk
+// and clock.
+import server/scenarios { write_bytes }
+import ./main
+
+// The command line for a collector that requires these tests, such as "memory,disk".
+pub fn arguments(tests: Str) -> List<Text> {
+  ["--listen", "127.0.0.1:8090", "--data", "data", "--tests", tests]
+}
+
+pub fn with_server(scenario: fn()) {
+  settings = arguments("memory,disk")
+  scenarios.run(main.main, settings: settings.map(word => word[..]), scenario)
+}
+
+// Sends text on the named connection, which stays open, and returns what comes back.
+pub fn send(connection: Str, text: Str) -> Text {
+  write_bytes(connection, text, 10s).bytes().utf8_lossy()
+}
