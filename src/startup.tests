@@ -1,0 +1,111 @@
+// A collector that started without the failures on record would pass servers that have failed. So
+// when it can't be sure of its data, it mustn't start at all.
+import server/scenarios {
+  checkpoint, kill, read_file_bytes, remove_file, send_sigterm, start, start_build, start_command,
+  write_file,
+}
+import ./main
+import ./scenes { send, with_server }
+
+with scenarios
+
+const usual_command: Str = "--listen 127.0.0.1:8090 --data data --tests memory,disk"
+
+// Runs a command that should stop before it listens, and returns its exit code.
+fn exit_code_of(command: Str) -> Int? {
+  process = start_command(command)
+  exit_code = process.wait_for_exit(1m)
+  expect process.stdout() == ""
+  exit_code
+}
+
+fn record_failure() {
+  expect send("node", "RESULT BROKEN disk FAIL a\nRESULT BROKEN disk PASS a\n") == "OK 1\nOK 2\n"
+}
+
+fn expect_failure_on_record() {
+  expect send("technician", "VERDICT BROKEN\n") == "FAILED 1 disk a\n"
+}
+
+test "a bad list of tests stops the start with exit code 2" {
+  scenarios.run(main.main, autostart: false, () => {
+    tests = each("", "--tests ''", "--tests memory,", "--tests 'memory, disk'")
+    expect exit_code_of("--listen 127.0.0.1:8090 --data data {tests}") == 2
+  })
+}
+
+test "DATA_THERE=1 refuses a folder that's empty or missing, and accepts the one with the data" {
+  with_server(() => {
+    record_failure()
+    send_sigterm()
+
+    write_file("empty/file", "")
+    remove_file("empty/file")
+
+    // The second try shows that the first left nothing that could be taken for data.
+    folder = each("empty", "mistyped")
+    for _ in 0..2 {
+      expect exit_code_of("DATA_THERE=1 --listen 127.0.0.1:8090 --data {folder} --tests disk") == 2
+    }
+
+    start(["DATA_THERE=1"])
+    expect_failure_on_record()
+  })
+}
+
+test "data that's in use stops a second collector with exit code 3, and the first goes on" {
+  with_server(() => {
+    record_failure()
+    expect exit_code_of("--listen 127.0.0.1:8099 --data data --tests memory,disk") == 3
+    expect send("node", "RESULT OTHER disk PASS a\n") == "OK 3\n"
+
+    kill()
+    start([])
+    expect_failure_on_record()
+  })
+}
+
+// Returns the path and the contents of the data file that has this text in it.
+fn file_containing(text: Str) -> (Text, List<u8>) {
+  for number in 0..2 {
+    path = "data/state_machine.{number}"
+    if read_file_bytes(path) is some(contents) and contents.contains(text) {
+      return (path, contents)
+    }
+  }
+
+  panic("no data file has that text")
+}
+
+test "damaged data stops the start with exit code 4, and loads again once it's restored" {
+  with_server(() => {
+    record_failure()
+
+    // This leaves the failure in a snapshot or in the log.
+    if each(true, false) { send_sigterm() } else { kill() }
+
+    (path, intact) = file_containing("BROKEN")
+    write_file(path, intact.replace("BROKEN", "BROKEM"))
+    expect exit_code_of(usual_command) == 4
+
+    write_file(path, intact)
+    start([])
+    expect_failure_on_record()
+  })
+}
+
+test "after a crash only the same build loads the data, and after a clean stop any build does" {
+  with_server(() => {
+    record_failure()
+    kill()
+
+    since = checkpoint()
+    start_build(1, [])
+    expect since.exit_codes() == [2]
+
+    start_build(0, [])
+    send_sigterm()
+    start_build(1, [])
+    expect_failure_on_record()
+  })
+}
