@@ -20,5 +20,5 @@
 - The pass of a test that isn't required is acknowledged and kept, and counts if that test is later required.
 - A repeated result gets a new number, but a verdict goes on citing the earlier one.
 - A result that didn't get `OK` may still have been saved, and then it counts.
-- A blank line, or one over 1,024 bytes with its ending, is a bad line. The lines after a bad one aren't run, and nor is a last line with no ending.
+- A blank line, or one over 1,024 bytes with its ending, is a bad line. A long one is refused without waiting for its end. The lines after a bad one aren't run, and nor is a last line with no ending.
 - A connection is closed after 10 minutes of silence, or once it has left replies waiting for a minute without reading any.

@@ -25,7 +25,7 @@ const shutdown_timeout = 4s  // how long clients have to read their last replies
 type ClientId = Int
 
 type Client {
-  lines: streams.LineReader = streams.LineReader.new(protocol.max_line_size),
+  lines: streams.LineReader = streams.LineReader.new_fail_fast(protocol.max_line_size),
   unread: List<u8> = [],
   has_finished_sending: Bool = false,
   wants_turn: Bool = false,
