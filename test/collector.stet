@@ -1,0 +1,29 @@
+// How the scripts start the built server, and talk to it.
+import exec
+import net
+import streams
+
+pub type Session { pub socket: net.Conn, lines: streams.LineReader = streams.LineReader.new(1_024) }
+
+pub fn Session.new(port: net.Port) -> Session { Session { socket: net.connect("127.0.0.1", port) } }
+
+pub fn Session.read_line(edit self) -> Text {
+  if not @socket.next_line(edit @lines) { panic("the server closed the connection") }
+  @lines.line().utf8_lossy()
+}
+
+pub fn start(port: net.Port) -> exec.Child {
+  program = Env.get("PROGRAM") else panic("PROGRAM isn't set")
+  command = exec.any_program(program, [
+    "--listen",
+    "127.0.0.1:{port}",
+    "--data",
+    "data",
+    "--tests",
+    "memory,disk",
+  ])
+  :started(server) = exec.start(command, exec.Start { output: :pipe, error: :inherit })
+    else panic("the server didn't start")
+  if Exec.stream(server, :output)?.next() is none { panic("the server didn't start") }
+  server
+}
