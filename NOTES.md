@@ -13,6 +13,7 @@
 4. The rework list has every failed server once, and no other.
 5. A result that was acknowledged is never lost, even if the power fails.
 6. The answers given to concurrent askers fit some one-at-a-time order of the results.
+7. A result counts only if every earlier one on its connection does, so a pass never overtakes a failure that was sent before it.
 
 ## Other rules
 - A serial number that has no results is pending, with every required test missing.
@@ -20,5 +21,6 @@
 - The pass of a test that isn't required is acknowledged and kept, and counts if that test is later required.
 - A repeated result gets a new number, but a verdict goes on citing the earlier one.
 - A result that didn't get `OK` may still have been saved, and then it counts.
+- Questions are answered while the disk is full. But one that's sent together with a result that can't be saved may share that result's `ERR down`.
 - A blank line, or one over 1,024 bytes with its ending, is a bad line. A long one is refused without waiting for its end. The lines after a bad one aren't run, and nor is a last line with no ending.
 - A connection is closed after 10 minutes of silence, or once it has left replies waiting for a minute without reading any.

@@ -4,7 +4,7 @@ import conns { Conns }
 import net
 import streams
 import tasks
-import ./engine { Reply, Request }
+import ./engine { Batch, BatchOutcome, Request }
 import ./protocol
 
 const limits: conns.Limits = conns.Limits {
@@ -36,8 +36,8 @@ type Client {
 // Why a client's turn ended.
 type TurnEnd = needs_input | used_up | end_of_input | bad_line
 
-// One client's part of a round.
-data Turn { id: ClientId, request_count: Size, end: TurnEnd }
+// One client's part of a round. It has a place among the round's batches if it made any requests.
+data Turn { id: ClientId, batch_index: Size?, end: TurnEnd }
 
 fn Client.is_ready(self) -> Bool { @wants_turn and @held_output.is_empty() }
 
@@ -52,7 +52,7 @@ fn Client.read_requests(edit self, edit requests: List<Request>) -> TurnEnd {
 
     request = protocol.parse(@lines.line()) else return :bad_line
     requests.push(request)
-    if request is :look_up(:rework(_)) { break }  // A page is large, so a turn has one at most.
+    if request is :query(:rework(_)) { break }  // A page is large, so a turn has one at most.
   }
 
   :used_up
@@ -115,31 +115,37 @@ fn Clients.handle_events(edit self) {
 }
 
 fn Clients.run_round(edit self) {
-  var requests = List<Request>(), turns = List<Turn>()
+  var batches = List<Batch>(), turns = List<Turn>()
   for id, edit client in @active {
     if not client.is_ready() { continue }
-    earlier_count = requests.size
+    var requests = List<Request>()
     end = client.read_requests(edit requests)
-    turns.push(Turn { id, request_count: requests.size - earlier_count, end })
+    if requests.is_empty() {
+      turns.push(Turn { id, batch_index: none, end })
+    } else {
+      turns.push(Turn { id, batch_index: batches.size, end })
+      batches.push(Batch { requests })
+    }
   }
 
-  replies = engine.call_all(requests)
-  var start = 0
+  outcomes = engine.call_all(batches)
   for turn in turns {
-    @finish_turn(turn, replies[start..start + turn.request_count])
-    start += turn.request_count
+    match turn.batch_index {
+      some(index) => @finish_turn(turn, outcomes[index])
+      none => @finish_turn(turn, :replies([]))
+    }
   }
 }
 
-fn Clients.finish_turn(edit self, turn: Turn, replies: [Reply]) {
+fn Clients.finish_turn(edit self, turn: Turn, outcome: BatchOutcome) {
   edit client = @active[turn.id]
   client.wants_turn = turn.end is :used_up
-  for reply in replies {
-    client.held_output.add(protocol.format(reply))
-
-    // Closing keeps a node's later results from running ahead of the one that it has to resend.
-    if reply is :failed(failure) {
+  match outcome {
+    :replies(replies) => for reply in replies { client.held_output.add(protocol.format(reply)) }
+    // Closing keeps a node's later results from running ahead of those that it has to resend.
+    :down(failure) => {
       Log.line("can't serve a request: {failure}")
+      client.held_output.add(protocol.unavailable)
       return @close(turn.id)
     }
   }

@@ -1,51 +1,16 @@
 // Nodes and technicians call the real server at once, and some one-at-a-time order of their
 // requests has to explain every reply.
 import concurrency_check { Call, Timing }
-import sim
 import tasks
 import server/scenarios { write_bytes_until }
-import ./model
+import ./model { Request }
 import ./scenes { with_server }
 
 with scenarios
 
-type Request = report(model.Result) | verdict(model.Server) | rework
-
-fn Request.line(self) -> Text {
-  match self {
-    :report(result) => result.line()
-    :verdict(server) => "VERDICT {server.name}\n"
-    :rework => "REWORK\n"
-  }
-}
-
 // Applies a call to the model, and returns whether the model gives the same reply.
 fn fits(edit history: List<model.Result>, call: Call<Request, Text>) -> Bool {
-  expected: Text = match call.request {
-    :report(result) => {
-      history.push(result)
-      "OK {history.size}\n"
-    }
-    :verdict(server) => model.verdict(history, server)
-    :rework => model.rework_list(history)
-  }
-
-  call.result == expected
-}
-
-// Most requests are about one server and most results pass, so that all three verdicts come up.
-fn random_request(is_node: Bool) -> Request {
-  server: model.Server = if Sim.below(5) == 0 { :s2 } else { :s1 }
-  if not is_node {
-    return if Sim.below(4) == 0 { :rework } else { :verdict(server) }
-  }
-
-  :report(model.Result {
-    server,
-    test_kind: sim.one_of(model.Test.all),
-    has_passed: Sim.below(5) > 0,
-    node: sim.one_of(model.Node.all),
-  })
+  call.result == model.reply(edit history, call.request)
 }
 
 // Returns none if the server couldn't say whether the request took effect.
@@ -63,7 +28,7 @@ fn run_clients() -> List<List<Call<Request, Text>>> {
     var calls = List<Call<Request, Text>>()
     for _ in 0..3 {
       connection = "client-{client}-{calls.count(call => call.result is none)}"
-      request = random_request(is_node: client < 3)
+      request = model.random_request(is_result: client < 3)
       calls.push(concurrency_check.call_or_unknown(request, pace, each => send(connection, each)))
     }
 

@@ -1,5 +1,6 @@
 // Keeps the Book on disk as a log of results. One task runs all requests, one at a time, and none
 // is answered until everything that it saw has been saved.
+import bytes { Bytes }
 import error
 import server/state_machine
 import ./results { Report, Serial }
@@ -9,18 +10,45 @@ import ./verdicts { Book, Page, Plan, Verdict }
 pub data Refusal {}
 
 pub type Query = verdict(Serial) | rework(skip: Size)
-pub type Finding = verdict(Verdict) | rework(Page)
+pub type Request = report(Report) | query(Query)
+pub type Reply = saved(number: Int) | verdict(Verdict) | rework(Page)
 
-pub type Request = state_machine.Call<Report, Query>
-pub type Reply = state_machine.Reply<Int, Refusal, Finding>
+// Requests that one client sent together. They're one command, so that all are saved or none is.
+// When the disk falters, the engine may refuse a command and accept the next. If each result were a
+// command, a pass could then be saved without the failure that was sent before it.
+pub data Batch { requests: List<Request> }
 
-pub shared port Engine = state_machine.Machine<Book, Report, Query, Int, Refusal, Finding>
+pub Batch is Bytes {
+  version = 2
+  is_saved = true
 
-fn look_up(book: Book, plan: Plan, query: Query) -> Finding {
+  // Earlier builds logged each result by itself.
+  fn upgrade(take report: Report) -> Batch { Batch { requests: [:report(report)] } }
+}
+
+// What became of a Batch. If it's `down`, it may still have been saved.
+pub type BatchOutcome = replies(List<Reply>) | down(error.Error)
+
+pub shared port Engine =
+  state_machine.Machine<Book, Batch, List<Query>, List<Reply>, Refusal, List<Reply>>
+
+fn answer(book: Book, plan: Plan, query: Query) -> Reply {
   match query {
     :verdict(serial) => :verdict(book.verdict(serial, plan))
     :rework(skip) => :rework(book.rework_page(skip))
   }
+}
+
+fn execute(edit book: Book, plan: Plan, batch: Batch) -> List<Reply> {
+  var replies = List<Reply>()
+  for request in batch.requests {
+    replies.push(match request {
+      :report(report) => :saved(book.record(report))
+      :query(query) => answer(book, plan, query)
+    })
+  }
+
+  replies
 }
 
 // Loads what's saved in `folder`, and runs the engine until `serve` returns.
@@ -29,13 +57,33 @@ pub fn run(folder: Path, plan: Plan, serve: concurrent fn() fails error.Error) {
     Engine,
     folder,
     Book.new,
-    execute: (book, report) => book.record(report),
-    look_up: (book, query) => look_up(book, plan, query),
+    execute: (book, batch) => execute(edit book, plan, batch),
+    look_up: (book, queries) => queries.map(query => answer(book, plan, query)),
     serve: serve,
   )
 }
 
-// Runs the requests in order, with one wait for the disk, and returns a reply for each.
-pub fn call_all(take requests: List<Request>) -> List<Reply> {
-  state_machine.call_all(Engine, requests)
+// A Batch with no results isn't logged, so it's answered even when the disk is full.
+fn as_call(take batch: Batch) -> state_machine.Call<Batch, List<Query>> {
+  if batch.requests.any(request => request is :report(_)) { return :execute(batch) }
+  :look_up(batch.requests.filter_map(request => if request is :query(query) {
+    query
+  } else {
+    none
+  }))
+}
+
+// Runs the batches in order, with one wait for the disk, and returns the outcome of each.
+pub fn call_all(take batches: List<Batch>) -> List<BatchOutcome> {
+  var calls = List<state_machine.Call<Batch, List<Query>>>(), outcomes = List<BatchOutcome>()
+  for batch in take batches { calls.push(as_call(batch)) }
+  for reply in take state_machine.call_all(Engine, calls) {
+    outcomes.push(match take reply {
+      :answered(replies) | :looked_up(replies) => :replies(replies)
+      :refused(_) => panic("the Book accepts every result")
+      :failed(failure) => :down(failure)
+    })
+  }
+
+  outcomes
 }

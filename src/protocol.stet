@@ -7,19 +7,19 @@ pub const max_line_size = 1_024
 
 // Every error ends its connection.
 pub const bad_request: Str = "ERR bad\n"
-const unavailable: Str = "ERR down\n"
+pub const unavailable: Str = "ERR down\n"
 
 pub fn parse(line: [u8]) -> Request? {
   match (try line.utf8()).words().list() {
-    ["RESULT", serial, test_name, outcome, node] => :execute(Report {
+    ["RESULT", serial, test_name, outcome, node] => :report(Report {
       serial: try parse_serial(serial),
       test_name: try Name.of(test_name),
       outcome: try parse_outcome(outcome),
       node: try Name.of(node),
     })
-    ["VERDICT", serial] => :look_up(:verdict(try parse_serial(serial)))
-    ["REWORK"] => :look_up(:rework(0))
-    ["REWORK", skip] => :look_up(:rework(try Size.of(try skip.parse_digits(10))))
+    ["VERDICT", serial] => :query(:verdict(try parse_serial(serial)))
+    ["REWORK"] => :query(:rework(0))
+    ["REWORK", skip] => :query(:rework(try Size.of(try skip.parse_digits(10))))
     else => none
   }
 }
@@ -34,11 +34,9 @@ table parse_outcome(word: Str) -> Outcome? {
 
 pub fn format(reply: Reply) -> Text {
   match reply {
-    :answered(number) => "OK {number}\n"
-    :looked_up(:verdict(verdict)) => format_verdict(verdict)
-    :looked_up(:rework(page)) => format_page(page)
-    :refused(_) => panic("the Book accepts every result")
-    :failed(_) => unavailable
+    :saved(number) => "OK {number}\n"
+    :verdict(verdict) => format_verdict(verdict)
+    :rework(page) => format_page(page)
   }
 }
 

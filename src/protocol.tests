@@ -1,5 +1,5 @@
 test "a result's serial number is read in capitals, and its other names as they are" {
-  expect parse("RESULT sn-1a Disk FAIL rack4/b") is some(:execute(report))
+  expect parse("RESULT sn-1a Disk FAIL rack4/b") is some(:report(report))
     and report == Report { serial: "SN-1A", test_name: "Disk", outcome: :failed, node: "rack4/b" }
 }
 

@@ -1,0 +1,180 @@
+// Several clients each send a batch of results and questions without waiting for replies. Some
+// one-at-a-time order has to explain every reply, and it has to keep each batch in order.
+import concurrency_check { Call, Timing }
+import sim
+import tasks
+import server/scenarios { DiskFault, set_disk_fault, wait, write_bytes_until }
+import ./model
+import ./scenes { send, with_server }
+
+with scenarios
+
+// One request of a batch.
+data Part { batch: Text, position: Int, request: model.Request }
+
+// Its result is the replies to the whole batch, or none if this request got none.
+type Record = Call<Part, List<Text>>
+
+// What the model has run so far. `progress` has the number of requests for each batch.
+data Run { history: List<model.Result> = [], progress: Map<Text, Int> = Map() }
+
+// A request only runs after all the earlier ones in its batch. That holds even for one that got no
+// reply, or a pass could count while the failure that was sent before it was lost.
+fn fits(edit run: Run, call: Record, all_replies: [Text]) -> Bool {
+  part = call.request
+  if (run.progress.get(part.batch) else 0) != part.position { return false }
+
+  // This keeps the search short: a result that got no reply can't have another one's number.
+  if call.result is none and all_replies.has("OK {run.history.size + 1}\n") { return false }
+
+  run.progress[part.batch] = part.position + 1
+  expected = model.reply(edit run.history, part.request)
+  call.result is some(replies) and replies[part.position] == expected
+}
+
+// Splits what a connection received into whole replies. Only a reply's last line has a space.
+fn split_replies(received: [u8]) -> List<Text> {
+  var replies = List<Text>(), reply = ""
+  for character in received.utf8_lossy().chars {
+    reply.push_char(character)
+    if character == '\n' and reply.contains(" ") { replies.push(replace(edit reply, "")) }
+  }
+
+  replies
+}
+
+// Returns the replies up to the first request that got none, or that got `ERR down`.
+fn send_batch(connection: Str, requests: [model.Request]) -> List<Text> {
+  lines = requests.map(request => request.line()).join("")
+  received = write_bytes_until(connection, lines, 2m, part => {
+    split_replies(part.bytes()).size == requests.size
+  })
+
+  var replies = split_replies(received.bytes())
+  if replies.last() == "ERR down\n" { _ = replies.pop() }
+  expect replies.size <= requests.size
+  replies
+}
+
+// Sends a batch on a new connection, and returns a record for each request that may have mattered.
+fn call_batch(name: Str, requests: [model.Request], pace: Timing) -> List<Record> {
+  first = Part { batch: name, position: 0, request: requests[0] }
+  whole = concurrency_check.call(first, pace, _ => send_batch(name, requests))
+  answered_count = whole.result?.size else 0
+
+  // A result that got no reply may still have been saved, but such a question has no effect.
+  var parts = List<Part>()
+  for index, request in requests {
+    if index < answered_count or request is :report(_) {
+      parts.push(Part { batch: name, position: parts.size, request })
+    }
+  }
+
+  var calls = whole.split(parts)
+  for edit call in calls[answered_count..] { call.result = none }
+  calls
+}
+
+// Each of three clients sends two batches of four requests.
+fn run_clients(name: Str) -> List<List<Record>> {
+  pace = Timing { gaps: [0s, 5ms, 50ms] }
+  tasks.map_index(3, client => {
+    var calls = List<Record>()
+    for batch in 0..2 {
+      requests = List.filled_by(4, _ => model.random_request(is_result: Sim.below(2) == 0))
+      calls.append(call_batch("{name}-{client}-{batch}", requests, pace))
+    }
+
+    calls
+  })
+}
+
+fn are_all_answered(clients: [List<Record>]) -> Bool {
+  clients.all(calls => calls.count(call => call.result is not none) == 8)
+}
+
+fn expect_some_order_fits(take clients: List<List<Record>>) {
+  // The number of this last result shows how many were saved.
+  last = model.Result { server: :s2, test_kind: :fan, has_passed: true, node: :a }
+  audit = call_batch("auditor", [:verdict(:s1), :verdict(:s2), :rework, :report(last)], Timing {
+    gaps: [1ms],
+  })
+
+  expect audit.count(call => call.result is not none) == 4
+
+  clients.push(audit)
+  calls = concurrency_check.merge(clients)
+  all_replies = calls.flat_map(call => call.result else [])
+  expect concurrency_check.find_violation(
+    Run {},
+    calls,
+    (run, call) => fits(edit run, call, all_replies),
+  ) is none
+}
+
+test "concurrent batches are all answered, as if one request at a time" {
+  with_server(() => {
+    clients = simulate(only: [], () => run_clients("client"))
+    expect are_all_answered(clients)
+    expect_some_order_fits(clients)
+  })
+}
+
+test "concurrent batches fit one order through crashes and disk failures" {
+  set_time_limit(120s)
+  with_server(() => expect_some_order_fits(simulate(() => run_clients("client"))))
+}
+
+type Milliseconds = Int where 0 <= it <= 200
+
+// How the disk fails, and for how long.
+table Outage   | fault: DiskFault | length: Duration {
+  briefly_full | :full            | 20ms
+  full         | :full            | 3s
+  long_full    | :full            | 1m
+  brief_errors | :error           | 20ms
+  errors       | :error           | 3s
+  long_errors  | :error           | 1m
+  late_errors  | :error_after(1)  | 3s
+}
+
+test "concurrent batches fit one order when the disk fails and recovers" (delay: Milliseconds) {
+  set_time_limit(120s)
+  outage = each(Outage.all)
+  with_server(() => {
+    (during, _) = tasks.all(
+      () => run_clients("during"),
+      () => {
+        wait(1ms * delay)
+        set_disk_fault(outage.fault)
+        wait(outage.length)
+        set_disk_fault(:ok)
+      },
+    )
+
+    wait(10s)
+    after = run_clients("after")
+    expect are_all_answered(after)
+    expect_some_order_fits(during + after)
+  })
+}
+
+// The node has to resend whatever wasn't acknowledged, but a technician may ask before it does.
+fn expect_no_pass_overtakes_failure(faults: Str) {
+  with_server(() => {
+    results = "RESULT S1 memory PASS a\nRESULT S1 disk FAIL a\nRESULT S1 disk PASS a\n"
+    _ = simulate(replay: faults, () => send("node", results))
+    verdict = send("technician", "VERDICT S1\n")
+    expect verdict is "PENDING memory disk\n" | "PENDING disk\n" | "FAILED 2 disk a\n"
+  })
+}
+
+test "whatever fails, a pass is never saved without the failure that was sent before it" {
+  expect_no_pass_overtakes_failure("")
+}
+
+test "a disk error in the middle of a batch doesn't let a pass overtake a failure" {
+  expect_no_pass_overtakes_failure(
+    "error(Disk.write_at, 1, failed(other)), error(Disk.sync, 1, failed(other))"
+  )
+}
