@@ -1,10 +1,12 @@
 // Keeps the Book on disk as a log of results. One task runs all requests, one at a time, and none
 // is answered until everything that it saw has been saved.
+part engine_proofs
+
 import bytes { Bytes }
 import error
 import server/state_machine
 import ./results { Report, Serial }
-import ./verdicts { Book, Page, Plan, Verdict }
+import ./verdicts { Book, History, Page, Plan, Verdict }
 
 // The engine wants a type for refusals, but the Book accepts every result.
 pub data Refusal {}
@@ -33,6 +35,10 @@ pub shared port Engine =
   state_machine.Machine<Book, Batch, List<Query>, List<Reply>, Refusal, List<Reply>>
 
 fn answer(book: Book, plan: Plan, query: Query) -> Reply {
+  claim every history: History {
+    if book.summarizes(history.results) { is_right_answer(result, query, history.results, plan) }
+  }
+
   match query {
     :verdict(serial) => :verdict(book.verdict(serial, plan))
     :rework(skip) => :rework(book.rework_page(skip))
@@ -40,8 +46,12 @@ fn answer(book: Book, plan: Plan, query: Query) -> Reply {
 }
 
 fn execute(edit book: Book, plan: Plan, batch: Batch) -> List<Reply> {
+  claim follows_history(old book, book, batch.requests, result, plan)
+
   var replies = List<Reply>()
-  for request in batch.requests {
+  for index, request in batch.requests {
+    invariant follows_history(old book, book, batch.requests[..index], replies, plan)
+
     replies.push(match request {
       :report(report) => :saved(book.record(report))
       :query(query) => answer(book, plan, query)
@@ -56,9 +66,23 @@ pub fn run(folder: Path, plan: Plan, serve: concurrent fn() fails error.Error) {
   state_machine.run(
     Engine,
     folder,
-    Book.new,
-    execute: (book, batch) => execute(edit book, plan, batch),
-    look_up: (book, queries) => queries.map(query => answer(book, plan, query)),
+    // These three are all that the engine does with the Book. The first starts it with no history,
+    // and the others follow any history, so the claims cover every reply of every run.
+    () => {
+      claim result.summarizes([])
+
+      Book.new()
+    },
+    execute: (book, batch) => {
+      claim succeeds and follows_history(old book, book, batch.requests, result, plan)
+
+      execute(edit book, plan, batch)
+    },
+    look_up: (book, queries) => {
+      claim answers_from_history(book, queries, result, plan)
+
+      queries.map(query => answer(book, plan, query))
+    },
     serve: serve,
   )
 }

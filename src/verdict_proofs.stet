@@ -1,7 +1,10 @@
-// Proves SPEC.md's rules for every history, which is a list of results in the order received.
+// States SPEC.md's rules for every history, which is a list of results in the order received.
 part of verdicts
 
 // ## SPEC.md's terms
+
+// Unlike a List in code, this can be of any size.
+pub spec data History { results: List<Report> }
 
 // Whether the server has a failure among the first `count` results.
 spec fn has_failed(history: [Report], count: Int, serial: Serial) -> Bool {
@@ -38,35 +41,54 @@ spec fn is_genuine(
 
 // ## The rules
 
-pub proof fn verdicts_follow_the_history(history: [Report], serial: Serial, plan: Plan) {
-  spec verdict = replay(history).verdict(serial, plan)
-  spec has_failure = has_failed(history, history.size, serial)
-
-  // A single failure fails a server. Without one, it passes once every required test has.
-  claim (verdict is :failed(_)) == has_failure
-  claim (verdict is :passed(_))
-    == (not has_failure and has_passed_all(history, history.size, serial, plan))
-
-  // A failed verdict cites the first failure received.
-  claim if verdict is :failed(citation) {
-    is_genuine(citation, history, serial, :failed)
+pub spec fn is_right_verdict(
+  verdict: Verdict,
+  history: [Report],
+  serial: Serial,
+  plan: Plan,
+) -> Bool {
+  has_failure = has_failed(history, history.size, serial)
+  has_all_passes = has_passed_all(history, history.size, serial, plan)
+  match verdict {
+    // A single failure fails a server, and the verdict cites the first one received.
+    :failed(citation) => has_failure
+      and is_genuine(citation, history, serial, :failed)
       and not has_failed(history, citation.number - 1, serial)
-  }
-
-  // A passed verdict cites the result that left no required test missing.
-  claim if verdict is :passed(citation) {
-    is_genuine(citation, history, serial, :passed)
+    // A passed verdict cites the result that left no required test missing.
+    :passed(citation) => not has_failure
+      and has_all_passes
+      and is_genuine(citation, history, serial, :passed)
       and has_passed_all(history, citation.number, serial, plan)
       and not has_passed_all(history, citation.number - 1, serial, plan)
-  }
-
-  // A pending verdict names just the required tests that haven't passed.
-  claim if verdict is :pending(missing) {
-    every test_name: Name {
+    // A pending verdict names just the required tests that haven't passed.
+    :pending(missing) => not has_failure and not has_all_passes and every test_name: Name {
       missing.has(test_name)
         == (plan.has(test_name) and not has_passed(history, history.size, serial, test_name))
     }
   }
+}
+
+// The servers that have failed, in the order of their first failures.
+spec fn failed_in_order(history: [Report]) -> [Serial] {
+  last = history.last() else return []
+  earlier = failed_in_order(history[..history.size - 1])
+  if last.outcome is :failed and not earlier.has(last.serial) {
+    earlier + [last.serial]
+  } else {
+    earlier
+  }
+}
+
+pub proof fn each_failed_server_is_listed_once(history: [Report], serial: Serial) {
+  claim failed_in_order(history).count(listed => listed == serial)
+    == if has_failed(history, history.size, serial) { 1 } else { 0 }
+}
+
+pub spec fn is_right_page(page: Page, history: [Report], skip: Size) -> Bool {
+  all = failed_in_order(history)
+  page.end == min(skip + 1_000, all.size)
+    and page.serials == all[min(skip, all.size)..page.end]
+    and page.has_more == (page.end < all.size)
 }
 
 // The whole list that `rework_page` gives a part of.
@@ -79,20 +101,17 @@ pub proof fn rework_list_has_each_failed_server_once(book: Book, serial: Serial,
 
 // ## How a Book relates to its history
 
-// Whether the Book holds just the firsts among the first `count` results.
-spec fn Book.summarizes(self, history: [Report], count: Int) -> Bool {
-  @result_count == count
+// Whether the Book holds just the firsts among these results.
+pub spec fn Book.summarizes(self, history: [Report]) -> Bool {
+  @result_count == history.size
+    and @rework_list() == failed_in_order(history)
     and (every serial, citation in @first_failures {
       is_genuine(citation, history, serial, :failed)
     })
     and (every key, citation in @first_passes {
       citation.test_name == key.1 and is_genuine(citation, history, key.0, :passed)
     })
-    and (every _, citation in @first_failures { citation.number <= count })
-    and (every _, citation in @first_passes { citation.number <= count })
-    and every index in 0..history.size {
-      if index < count { @has_first_by(history[index], index + 1) }
-    }
+    and every index in 0..history.size { @has_first_by(history[index], index + 1) }
 }
 
 // Whether the Book has a result like this one, whose number is no later than `number`.
@@ -103,18 +122,4 @@ spec fn Book.has_first_by(self, report: Report, number: Int) -> Bool {
   }
 
   first is some(citation) and citation.number <= number
-}
-
-// The Book after these results, built as the engine builds it.
-fn replay(history: [Report]) -> Book {
-  claim result.summarizes(history, history.size)
-
-  var book = Book.new()
-  for index, report in history {
-    invariant book.summarizes(history, index)
-
-    _ = book.record(report)
-  }
-
-  book
 }

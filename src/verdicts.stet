@@ -24,11 +24,20 @@ pub type Book {
 
 pub Book is Bytes
 
-pub fn Book.new() -> Book { Book {} }
+pub fn Book.new() -> Book {
+  claim result.summarizes([])
+
+  Book {}
+}
 
 // Returns the result's number.
 pub fn Book.record(edit self, report: Report) -> Int {
   claim result == @result_count == old @result_count + 1
+  claim every history: History {
+    if (old self).summarizes(history.results) {
+      @summarizes(history.results + [report]) and result == history.results.size + 1
+    }
+  }
 
   // A failed server never ships, and its verdict goes on citing the same result.
   claim every serial: Serial {
@@ -54,6 +63,9 @@ pub fn Book.record(edit self, report: Report) -> Int {
 
 pub fn Book.verdict(self, serial: Serial, plan: Plan) -> Verdict {
   claim never panics
+  claim every history: History {
+    if @summarizes(history.results) { is_right_verdict(result, history.results, serial, plan) }
+  }
 
   if @first_failures.get(serial) is some(failure) { return :failed(failure) }
 
@@ -72,6 +84,9 @@ pub fn Book.rework_page(self, skip: Size) -> Page {
   claim result.serials == all[min(skip, all.size)..result.end]
   claim result.has_more == (result.end < all.size)
   claim if result.has_more { result.serials.size == page_size }
+  claim every history: History {
+    if @summarizes(history.results) { is_right_page(result, history.results, skip) }
+  }
 
   total = @first_failures.size
   end = min(skip + page_size, total)
