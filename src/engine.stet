@@ -89,12 +89,18 @@ pub fn run(folder: Path, plan: Plan, serve: concurrent fn() fails error.Error) {
 
 // A Batch with no results isn't logged, so it's answered even when the disk is full.
 fn as_call(take batch: Batch) -> state_machine.Call<Batch, List<Query>> {
-  if batch.requests.any(request => request is :report(_)) { return :execute(batch) }
-  :look_up(batch.requests.filter_map(request => if request is :query(query) {
-    query
-  } else {
-    none
-  }))
+  claim match result {
+    :execute(command) => command == batch and batch.requests.any(request => request is :report(_))
+    :look_up(queries) => queries.map(query => Request.query(query)) == batch.requests
+  }
+
+  var queries = List<Query>()
+  for request in batch.requests {
+    :query(query) = request else return :execute(batch)
+    queries.push(query)
+  }
+
+  :look_up(queries)
 }
 
 // Runs the batches in order, with one wait for the disk, and returns the outcome of each.

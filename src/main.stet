@@ -11,6 +11,11 @@ import ./engine { Engine }
 import ./results { Name }
 import ./verdicts { Plan }
 
+// Verdicts are judged by the tests on the command line.
+claim before engine.run(_, plan, _) {
+  any cli.read<Options>(_, _, _, _, _) returned options { parse_plan(options.tests) == plan }
+}
+
 // Collects burn-in results from test nodes, and gives each server's verdict.
 data Options is cli.Cli {
   listen: net.Address,  // where nodes and technicians connect
@@ -19,6 +24,14 @@ data Options is cli.Cli {
 }
 
 fn parse_plan(text: Str) -> Plan? {
+  // No test that the operator named is left out, and no other is required.
+  claim (result is not none) == every word in text.split(',') { Name.of(word) is not none }
+  claim if result is some(plan) {
+    every name: Name {
+      plan.has(name) == any word in text.split(',') { word == name }
+    }
+  }
+
   var names = List<Name>()
   for word in text.split(',') { names.push_unique(try Name.of(word)) }
   Plan.of(names)
