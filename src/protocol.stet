@@ -1,4 +1,6 @@
 // Turns lines into requests, and replies into lines. README.md describes the protocol.
+part protocol_proofs
+
 import ./engine { Reply, Request }
 import ./results { Citation, Name, Outcome, Report, Serial }
 import ./verdicts { Page, Verdict }
@@ -10,6 +12,15 @@ pub const bad_request: Str = "ERR bad\n"
 pub const unavailable: Str = "ERR down\n"
 
 pub fn parse(line: [u8]) -> Request? {
+  spec words = line.word_list()
+  claim (result is not none) == (is_utf8(line) and is_request(words))
+  claim if result is some(request) { spells_request(words, request) }
+
+  // A line whose outcome is FAIL is never taken for a pass, or for anything but a failure.
+  claim if result is some(request) and words.size > 3 and words[3] == "FAIL" {
+    request is :report(report) and report.outcome is :failed
+  }
+
   match (try line.utf8()).words().list() {
     ["RESULT", serial, test_name, outcome, node] => :report(Report {
       serial: try parse_serial(serial),
