@@ -44,6 +44,12 @@ table parse_outcome(word: Str) -> Outcome? {
 }
 
 pub fn format(reply: Reply) -> Text {
+  claim result == reply_bytes(reply)
+
+  // No other reply begins as a pass or an acknowledgment does, whatever a server is called.
+  claim result.starts_with("PASSED ") == (reply is :verdict(:passed(_)))
+  claim result.starts_with("OK ") == (reply is :saved(_))
+
   match reply {
     :saved(number) => "OK {number}\n"
     :verdict(verdict) => format_verdict(verdict)

@@ -56,3 +56,29 @@ pub proof fn serial_in_any_case_names_one_server(line: [u8], other_line: [u8]) {
     (server == other) == line.word_list()[1].equals_no_case_ascii(other_line.word_list()[1])
   }
 }
+
+// ## Replies
+
+spec fn citation_line(verdict_word: [u8], citation: Citation) -> [u8] {
+  verdict_word
+    + " "
+    + signed_decimal(citation.number)
+    + " "
+    + citation.test_name
+    + " "
+    + citation.node
+    + "\n"
+}
+
+spec fn reply_bytes(reply: Reply) -> [u8] {
+  match reply {
+    :saved(number) => "OK " + signed_decimal(number) + "\n"
+    :verdict(:failed(citation)) => citation_line("FAILED", citation)
+    :verdict(:passed(citation)) => citation_line("PASSED", citation)
+    :verdict(:pending(missing)) => "PENDING " + missing.join(" ") + "\n"
+    :rework(page) => page.serials.flat_map(serial => serial.bytes + "\n")
+      + (if page.has_more { "MORE " } else { "END " })
+      + signed_decimal(page.end)
+      + "\n"
+  }
+}
