@@ -1,6 +1,7 @@
-// Tries the limits on a line's size and on a slow reader, from both sides.
+// Tries the limit on a line's size from both sides, and clients that are slow to read.
 import net
-import server/scenarios { wait, write_bytes }
+import tasks
+import server/scenarios { send_sigterm, wait, write_bytes }
 import ./scenes { send, with_server }
 
 with scenarios
@@ -40,16 +41,21 @@ test "a line that never ends is refused once it's too long" {
   })
 }
 
+// Fails this many servers with the longest serial numbers, and returns the reply to `REWORK`.
+fn fail_servers(count: Size) -> Text {
+  serials = List.filled_by(count, i => i.zero_pad(64))
+  _ = send("node", serials.map(serial => "RESULT {serial} disk FAIL a\n").join(""))
+  "{serials.join("\n")}\nEND {count}\n"
+}
+
 // Opens a connection that's owed far more replies than its socket can hold, and returns it with
 // those replies.
 fn connect_with_backlog() -> (net.Conn, Text) {
-  serials = List.filled_by(200, i => i.zero_pad(64))
-  _ = send("node", serials.map(serial => "RESULT {serial} disk FAIL a\n").join(""))
-
+  page = fail_servers(200)
   socket = net.connect("127.0.0.1", 8090)
   socket.add("REWORK\n".repeat(40) + "RESULT S1 disk FAIL slow\n")
   Net.shutdown(socket)
-  (socket, "{serials.join("\n")}\nEND 200\n".repeat(40) + "OK 201\n")
+  (socket, page.repeat(40) + "OK 201\n")
 }
 
 fn read_to_end(socket: net.Conn) -> List<u8> {
@@ -78,5 +84,38 @@ test "a client that reads nothing for a minute is closed, and its waiting reques
     wait(61s)
     expect read_to_end(slow) fails e and e.cause is :gone
     expect send("technician", "VERDICT S1\n") == "PENDING memory disk\n"
+  })
+}
+
+test "a client that doesn't read can't make the server take in requests without limit" {
+  with_server(() => {
+    (page, slow) = (fail_servers(200), net.connect("127.0.0.1", 8090))
+    flood = "REWORK\n".repeat(100_000)
+    expect tasks.limit_waits(30s, () => slow.add(flood)) fails e and e.cause is :timed_out
+    expect send("technician", "REWORK\n") == page
+  })
+}
+
+test "a slow reader gets its last replies before its connection is closed" {
+  page_count = each(1..=3)  // One of these leaves the connection with no room for the rest.
+  with_server(() => {
+    (page, slow) = (fail_servers(1_000), net.connect("127.0.0.1", 8090))
+    slow.add("REWORK\n".repeat(page_count) + "VERDICT S1\n".repeat(60) + "bad line\n")
+    wait(5s)
+    expect read_to_end(slow).utf8_lossy()
+      == page.repeat(page_count) + "PENDING memory disk\n".repeat(60) + "ERR bad\n"
+  })
+}
+
+test "a shutdown gives a slow reader time to take whole replies" {
+  with_server(() => {
+    (slow, owed) = connect_with_backlog()
+    wait(5s)
+    (_, received) = tasks.all(send_sigterm, () => {
+      wait(2s)
+      read_to_end(slow)
+    })
+
+    expect owed.bytes.starts_with(received) and received.ends_with("END 200\n")
   })
 }
