@@ -24,3 +24,4 @@
 - Questions are answered while the disk is full. But one that's sent together with a result that can't be saved may share that result's `ERR down`.
 - A blank line, or one over 1,024 bytes with its ending, is a bad line. A long one is refused without waiting for its end. The lines after a bad one aren't run, and nor is a last line with no ending.
 - A connection is closed after 10 minutes of silence, or once it has left replies waiting for a minute without reading any.
+- Once the collector is listening, it drops any output or log lines that aren't read in time, and goes on serving.

@@ -2,6 +2,7 @@
 // other failure.
 import cli
 import net
+import serving
 import sockets
 import system
 import tasks
@@ -38,6 +39,7 @@ fn parse_plan(text: Str) -> Plan? {
 }
 
 fn serve(address: net.Address) {
+  _serving = serving.begin()  // so that a stalled or closed log pipe can't stop the collector
   socket = net.listen(address.host, address.port)
   port = Sockets.local_address(socket)?.endpoint()?.port else panic("a TCP listener has a port")
   Console.line("listening on {address.line_with_port(port)}")
