@@ -45,10 +45,26 @@ A serial number, a test or a node is 1 to 64 printable ASCII characters, with no
 - Once it has data, set `DATA_THERE=1`, so that a mistyped `--data` can't start it with no failures on record.
 
 ## What's proved, and what's tested
-These are proved of the code that decides verdicts (src/verdicts.stet), for every sequence of results and every list of required tests:
+These are proved of the functions that the storage engine is given (src/engine.stet), for every sequence of results and questions, and every list of required tests:
+- Each result gets the next number, and each answer reflects just the results before it.
 - A server is failed exactly when it has a failure. No later result changes that verdict, or what it cites.
 - It's passed exactly when it has no failure and every required test has passed. Otherwise it's pending, and the verdict names just the missing tests.
 - A failed verdict cites the server's first failure, and a passed one cites the result that left no required test missing.
-- The rework list has each failed server once, and no other. It only grows at its end, and each page is the part of it that was asked for.
+- The rework list has each failed server once, in the order in which they failed, and no other. It only grows at its end, and each page is the part of it that was asked for.
+- The required tests are just those that `--tests` names.
+- The bytes of a snapshot or of a logged batch read back as what was written.
 
-The rest is only tested: reading requests and writing replies, slow clients, shutdown, that acknowledged results survive crashes, power failures and a failing disk, and that concurrent clients' answers fit a one-at-a-time order.
+These are proved of reading one line and writing one reply (src/protocol.stet):
+- A line is accepted exactly when it's one of the requests above, and is read as that request. One whose outcome is `FAIL` is never read as a pass.
+- Two requests name the same server exactly when their serial numbers match, ignoring case.
+- Each reply in the table is written as shown there. Only a pass begins with `PASSED` and a space, and only an acknowledgment with `OK` and a space.
+
+The proofs stop at the event loop (src/clients.stet), at the call that hands its requests to the engine, and at the engine itself, which is Stet's server/state_machine. So these are only tested:
+- That the input is cut into the right lines, and that each client gets its own replies in order.
+- That acknowledged results survive crashes, power failures and a failing disk, and that no result is saved without those before it on its connection.
+- That concurrent clients' answers fit a one-at-a-time order, whether they send single requests or batches, and while the disk fails and recovers.
+- That a failure outlasts a restart with another list of tests.
+- That the collector won't start on data that's damaged or in use, or with `DATA_THERE=1` on none.
+- The limits on lines, slow clients and connections, the `ERR` replies, and shutdown.
+
+A few things that only a bug could break are checked at run time, such as that the engine answers every batch. If one fails, the collector stops.

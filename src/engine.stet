@@ -50,6 +50,7 @@ fn execute(edit book: Book, plan: Plan, batch: Batch) -> List<Reply> {
 
   var replies = List<Reply>()
   for index, request in batch.requests {
+    // Each request sees the results that came before it in the batch.
     invariant follows_history(old book, book, batch.requests[..index], replies, plan)
 
     replies.push(match request {
