@@ -34,6 +34,14 @@ test "a bad list of tests stops the start with exit code 2" {
   })
 }
 
+// If the last one won, a server could pass without some of the tests that the operator named.
+test "an option that's given twice stops the start with exit code 2" {
+  scenarios.run(main.main, autostart: false, () => {
+    again = each("--tests thermal", "--tests=thermal", "--data other", "--listen 127.0.0.1:8099")
+    expect exit_code_of("{usual_command} {again}") == 2
+  })
+}
+
 test "DATA_THERE=1 refuses a folder that's empty or missing, and accepts the one with the data" {
   with_server(() => {
     record_failure()
