@@ -5,7 +5,7 @@ A TCP server that collects burn-in results from many test nodes at once. It tell
     stet build
     tmp/main --listen 127.0.0.1:7070 --data data --tests memory,disk,thermal
 
-`--tests` names the tests that every server has to pass, and `--data` is the folder for the results. There's no sign-in or encryption, so listen only on a network that you trust.
+`--tests` names the tests that every server has to pass, and `--data` is the folder for the results. An option that's given twice is refused. There's no sign-in or encryption, so listen only on a network that you trust.
 
 With the collector running, try this in bash:
 

@@ -48,7 +48,9 @@ fn serve(address: net.Address) {
 
 fn main() {
   system.private_file_modes()  // so that this machine's other users can't read what it saves
-  options = cli.read<Options>("burnin")
+
+  // Otherwise a second --tests would replace the first, and servers would pass with tests missing.
+  options = cli.read<Options>("burnin", reject_repeats: true)
   plan = parse_plan(options.tests)
     else fail cli.invalid("burnin", "--tests takes names with commas between them, and no spaces")
   with Engine = state_machine.new() {
