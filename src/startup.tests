@@ -1,11 +1,11 @@
 // A collector that started without the failures on record would pass servers that have failed. So
 // when it can't be sure of its data, it mustn't start at all.
 import server/scenarios {
-  checkpoint, kill, read_file_bytes, remove_file, send_sigterm, start, start_build, start_command,
-  write_file,
+  checkpoint, kill, read_file_bytes, remove_file, send_sigterm, set_disk_fault, start, start_build,
+  start_command, wait, write_file,
 }
 import ./main
-import ./scenes { send, with_server }
+import ./scenes { arguments, send, with_server }
 
 with scenarios
 
@@ -114,6 +114,23 @@ test "after a crash only the same build loads the data, and after a clean stop a
     start_build(0, [])
     send_sigterm()
     start_build(1, [])
+    expect_failure_on_record()
+  })
+}
+
+test "a clean stop on a slow disk leaves data that any build loads" {
+  scenarios.run(main.main, autostart: false, () => {
+    collector = start_command(usual_command)
+    wait(1s)
+    record_failure()
+
+    // `send_sigterm` would kill it after 30 s.
+    set_disk_fault(:slow(25s))
+    collector.signal(:term)
+    expect collector.wait_for_exit(1h) == 0
+
+    set_disk_fault(:ok)
+    start_build(1, arguments("memory,disk"))
     expect_failure_on_record()
   })
 }

@@ -12,7 +12,7 @@ pub fn Session.read_line(edit self) -> Text {
   @lines.line().utf8_lossy()
 }
 
-pub fn start(port: net.Port) -> exec.Child {
+pub fn start(port: net.Port, settings: List<exec.EnvVar> = []) -> exec.Child {
   program = Env.get("PROGRAM") else panic("PROGRAM isn't set")
   command = exec.any_program(program, [
     "--listen",
@@ -22,7 +22,7 @@ pub fn start(port: net.Port) -> exec.Child {
     "--tests",
     "memory,disk",
   ])
-  :started(server) = exec.start(command, exec.Start { output: :pipe, error: :inherit })
+  :started(server) = exec.start(command, exec.Start { output: :pipe, error: :inherit, settings })
     else panic("the server didn't start")
   if Exec.stream(server, :output)?.next() is none { panic("the server didn't start") }
   server
