@@ -118,14 +118,17 @@ test "after a crash only the same build loads the data, and after a clean stop a
   })
 }
 
-test "a clean stop on a slow disk leaves data that any build loads" {
+type SyncSeconds = Int where 0 <= it <= 60
+
+test "a clean stop leaves data that any build loads, however slow the disk" (drawn: SyncSeconds) {
+  sync_time = each(25s, 1s * drawn)
   scenarios.run(main.main, autostart: false, () => {
     collector = start_command(usual_command)
     wait(1s)
     record_failure()
 
     // `send_sigterm` would kill it after 30 s.
-    set_disk_fault(:slow(25s))
+    set_disk_fault(:slow(sync_time))
     collector.signal(:term)
     expect collector.wait_for_exit(1h) == 0
 

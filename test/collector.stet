@@ -27,3 +27,15 @@ pub fn start(port: net.Port, settings: List<exec.EnvVar> = []) -> exec.Child {
   if Exec.stream(server, :output)?.next() is none { panic("the server didn't start") }
   server
 }
+
+pub data Expected { serial: Text, verdict: Text }
+
+pub fn check_verdicts(port: net.Port, servers: [Expected]) {
+  var session = Session(port)
+  for batch in servers.chunks(200) {
+    session.socket.add(batch.map(server => "VERDICT {server.serial}\n").join(""))
+    for server in batch {
+      if session.read_line() != server.verdict { panic("a verdict is wrong") }
+    }
+  }
+}

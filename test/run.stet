@@ -4,12 +4,10 @@ import exec
 import net
 import settings
 import tasks
-import ./collector { Session, start }
+import ./collector { Expected, Session, check_verdicts, start }
 
 const node_count = 500
 const servers_per_node = 200
-
-data Expected { serial: Text, verdict: Text }
 
 // Every tenth server fails its disk test, and then passes it too late.
 fn run_node(port: net.Port, node: Int) -> List<Expected> {
@@ -39,15 +37,6 @@ fn read_acknowledgment(edit session: Session) -> Int {
   line.strip_prefix("OK ")?.to_int() else panic("a result wasn't acknowledged")
 }
 
-fn check_verdicts(edit session: Session, servers: [Expected]) {
-  for batch in servers.chunks(200) {
-    session.socket.add(batch.map(server => "VERDICT {server.serial}\n").join(""))
-    for server in batch {
-      if session.read_line() != server.verdict { panic("a verdict is wrong") }
-    }
-  }
-}
-
 fn read_rework_list(edit session: Session) -> List<Text> {
   var serials = List<Text>()
   session.socket.add("REWORK\n")
@@ -68,8 +57,9 @@ fn main() {
   _ = exec.stop(first_run, :kill, 10s)
 
   second_run = start(port)
+  check_verdicts(port, servers)
+
   var technician = Session(port)
-  check_verdicts(edit technician, servers)
   failed =
     servers.filter(server => server.verdict.starts_with("FAILED")).map(server => server.serial)
   if read_rework_list(edit technician).sorted() != failed { panic("the rework list is wrong") }
