@@ -40,8 +40,9 @@ A serial number, a test or a node is 1 to 64 printable ASCII characters, with no
 
 ## Running it
 - It serves 4,000 connections at once, and further ones wait. Allow it a few more open files than that.
-- Nothing is ever deleted. A million servers with three tests each took 1.2 GB of memory at the peak, 150 MB of disk, and 2 s to load.
-- SIGTERM stops it cleanly. Do that before an upgrade, since after a crash only the same build will load the data.
+- Nothing is ever deleted. A million servers with three tests each took 570 MB of memory at the peak, 160 MB of disk, and 2 s each to load and to stop. A stop needs room on the disk for a second copy.
+- At about three quarters of its memory, every result gets `ERR down`. That memory is the container's or the machine's, unless you set a limit such as `STET_MEMORY=2G`.
+- SIGTERM stops it cleanly. Do that before an upgrade, since after a crash only the same build will load the data. The same goes for a stop that logs `couldn't save a last snapshot`, as on a full disk, even though it exits with 0. Then mend the disk, and start and stop the same build again.
 - Once it has data, set `DATA_THERE=1`, so that a mistyped `--data` can't start it with no failures on record.
 
 ## What's proved, and what's tested
@@ -52,7 +53,7 @@ These are proved of the functions that the storage engine is given (src/engine.s
 - A failed verdict cites the server's first failure, and a passed one cites the result that left no required test missing.
 - The rework list has each failed server once, in the order in which they failed, and no other. It only grows at its end, and each page is the part of it that was asked for.
 - The required tests are just those that `--tests` names.
-- The bytes of a snapshot or of a logged batch read back as what was written.
+- A snapshot's rows rebuild all that was on record, and the bytes of each row and each logged batch read back as what was written.
 
 These are proved of reading one line and writing one reply (src/protocol.stet):
 - A line is accepted exactly when it's one of the requests above, and is read as that request. One whose outcome is `FAIL` is never read as a pass.
@@ -64,6 +65,7 @@ The proofs stop at the event loop (src/clients.stet), at the call that hands its
 - That acknowledged results survive crashes, power failures and a failing disk, and that no result is saved without those before it on its connection.
 - That concurrent clients' answers fit a one-at-a-time order, whether they send single requests or batches, and while the disk fails and recovers.
 - That a failure outlasts a restart with another list of tests.
+- That a clean stop saves a snapshot, even with full memory or a slow disk, and that an earlier build's data loads.
 - That the collector won't start on data that's damaged or in use, or with `DATA_THERE=1` on none.
 - The limits on lines, slow clients and connections, the `ERR` replies, and shutdown.
 

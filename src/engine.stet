@@ -34,6 +34,12 @@ pub type BatchOutcome = replies(List<Reply>) | down(error.Error)
 pub shared port Engine =
   state_machine.Machine<Book, Batch, List<Query>, List<Reply>, Refusal, List<Reply>>
 
+// Another build won't start without the last snapshot, and a large Book takes minutes to write.
+// The log already has every result, so it's safe to kill a collector that takes too long.
+const config: state_machine.Config<Batch> = state_machine.Config<Batch> {
+  last_snapshot_timeout: 30m,
+}
+
 fn answer(book: Book, plan: Plan, query: Query) -> Reply {
   claim every history: History {
     if book.summarizes(history.results) { is_right_answer(result, query, history.results, plan) }
@@ -74,6 +80,7 @@ pub fn run(folder: Path, plan: Plan, serve: concurrent fn() fails error.Error) {
 
       Book.new()
     },
+    config: config,
     execute: (book, batch) => {
       claim succeeds and follows_history(old book, book, batch.requests, result, plan)
 

@@ -53,15 +53,6 @@ spec fn answers_from_history(book: Book, queries: [Query], replies: [Reply], pla
 
 // ## What's saved reads back as it was
 
-// `identical` compares the order of a Map too, which is the order of the rework list.
-pub proof fn snapshot_reads_back(book: Book) {
-  claim if bytes.encode(book) returns saved {
-    if bytes.try_decode<Book>(saved) returns loaded { identical(loaded, some(book)) }
-  }
-
-  maps_go_by_entries()
-}
-
 pub proof fn batch_reads_back(batch: Batch) {
   claim bytes.try_decode<Batch>(bytes.encode(batch)) == batch
 }

@@ -1,5 +1,6 @@
 // A collector that started without the failures on record would pass servers that have failed. So
 // when it can't be sure of its data, it mustn't start at all.
+import codec
 import server/scenarios {
   checkpoint, kill, read_file_bytes, remove_file, send_sigterm, set_disk_fault, start, start_build,
   start_command, wait, write_file,
@@ -135,5 +136,45 @@ test "a clean stop leaves data that any build loads, however slow the disk" (dra
     set_disk_fault(:ok)
     start_build(1, arguments("memory,disk"))
     expect_failure_on_record()
+  })
+}
+
+test "a stop doesn't wait for a snapshot that the disk refuses, and loses nothing" {
+  with_server(() => {
+    record_failure()
+    since = checkpoint()
+    set_disk_fault(each(scenarios.DiskFault.full, :error))
+    send_sigterm()
+    expect since.exit_codes() == [0]
+
+    // Stopping the same build again, once the disk works, lets another take over.
+    set_disk_fault(:ok)
+    start([])
+    send_sigterm()
+    start_build(1, [])
+    expect_failure_on_record()
+  })
+}
+
+// The data file that a real earlier build left after five results, with the Book saved whole.
+const whole_snapshot_hex: Str = """
+  0a0a0a0a0a0a0a0a0a0a0a0a0a0a0a0a0a0a0a0a0a0a0a0a0a0a0a0a0a0a0a0a0a0a0a0a0a0a0a0a0a0a0a0a0a0a32
+  353939343336373634202332203230320a0a3934373631333531312030205383fb4a2097b5d7ef644642524f4b454e
+  83766b0d88ccff01446469736b416144414c534f83766b0d88ccff024366616e416205646244474f4f44446469736b
+  83766b0d88ccff03446469736b41616244474f4f44466d656d6f727983766b0d88ccff04466d656d6f727941620a0a
+  323138343231333439362031200a
+  """
+
+test "a snapshot that an earlier build saved whole is loaded, and saved again in rows" {
+  scenarios.run(main.main, autostart: false, () => {
+    saved = codec.from_hex(whole_snapshot_hex.replace("\n", "")) else panic("it's hex")
+    write_file("data/state_machine.0", "\n{"-".repeat(62)}\n")
+    write_file("data/state_machine.1", saved)
+
+    for number in 6..=7 {
+      start(arguments("memory,disk"))
+      expect send("client-{number}", "VERDICT BROKEN\nVERDICT GOOD\nREWORK\nRESULT X fan PASS a\n")
+        == "FAILED 1 disk a\nPASSED 4 memory b\nBROKEN\nALSO\nEND 2\nOK {number}\n"
+    }
   })
 }

@@ -1,7 +1,8 @@
 // The results that can decide a verdict. Nothing here waits, and no other module can change them.
-part verdict_proofs
+part snapshots, verdict_proofs
 
 import bytes { Bytes }
+import server/state_machine { InRows }
 import ./results { Citation, Name, Outcome, Report, Serial }
 
 const page_size = 1_000
@@ -21,8 +22,6 @@ pub type Book {
   first_failures: Map<Serial, Citation> = Map(),
   first_passes: Map<(Serial, Name), Citation> = Map(),
 }
-
-pub Book is Bytes
 
 pub fn Book.new() -> Book {
   claim result.summarizes([])

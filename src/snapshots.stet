@@ -1,0 +1,75 @@
+// Saves the Book as small rows. Saving it whole would take so much memory that the engine would
+// give up on snapshots long before it stopped accepting results.
+part of verdicts
+
+pub type Row =
+  | result_count(Int)
+  | first_failure(serial: Serial, citation: Citation)
+  | first_pass(serial: Serial, test_name: Name, citation: Citation)
+
+pub Row is Bytes
+
+// Earlier builds saved the Book whole, as this.
+data WholeBook {
+  result_count: Int = 0,
+  first_failures: Map<Serial, Citation> = Map(),
+  first_passes: Map<(Serial, Name), Citation> = Map(),
+}
+
+WholeBook is Bytes
+
+pub Book is InRows {
+  fn each_row(self, save: fn(take Row)) {
+    save(:result_count(@result_count))
+    for serial, citation in @first_failures { save(:first_failure(serial, citation)) }
+    for (serial, test_name), citation in @first_passes {
+      save(:first_pass(serial, test_name, citation))
+    }
+  }
+
+  fn restore(edit self, row: Row) {
+    match row {
+      :result_count(count) => @result_count = count
+      :first_failure(serial, citation) => @first_failures[serial] = citation
+      :first_pass(serial, test_name, citation) => @first_passes[(serial, test_name)] = citation
+    }
+  }
+
+  fn restore_whole(edit self, saved: [u8]) -> Bool {
+    whole = bytes.try_decode<WholeBook>(saved) else return false
+    WholeBook { result_count, first_failures, first_passes } = take whole
+    self = Book { result_count, first_failures, first_passes }
+    true
+  }
+}
+
+// ## What's saved reads back as it was
+
+// Whether this is what the first `count` rows of `book` hold.
+spec fn Book.holds_first_rows(self, book: Book, count: Int) -> Bool {
+  failures = book.first_failures.entry_list()
+  passes = book.first_passes.entry_list()
+  0 <= count <= 1 + failures.size + passes.size
+    and (count == 0 or @result_count == book.result_count)
+    and @first_failures.entry_list() == failures[..min(max(count - 1, 0), failures.size)]
+    and @first_passes.entry_list() == passes[..max(count - 1 - failures.size, 0)]
+}
+
+// Saves a Book and loads it, as the engine does. Nothing calls this, but a claim can't edit a Book.
+pub fn reloaded(book: Book) -> Book {
+  // `identical` compares the order of a Map too, which is the order of the rework list.
+  claim identical(result, book)
+
+  proof maps_go_by_entries()
+  var loaded = Book.new(), count = 0
+  book.each_row(row => {
+    invariant loaded.holds_first_rows(book, count)
+
+    loaded.restore(row)
+    count += 1
+  })
+
+  loaded
+}
+
+pub proof fn row_reads_back(row: Row) { claim bytes.try_decode<Row>(bytes.encode(row)) == row }
