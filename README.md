@@ -36,13 +36,14 @@ A request is one line of words, which ends in LF or CR LF. A client may send man
 
 A serial number, a test or a node is 1 to 64 printable ASCII characters, with no spaces. Serial numbers ignore case.
 
-`ERR bad` answers a line that isn't a request, and `ERR down` means that the collector can't save, as when its disk is full. Either closes the connection. **A node must reconnect and resend, in order, every result that didn't get `OK`.** Sending one twice is harmless.
+`ERR bad` answers a line that isn't a request, and `ERR down` means that the collector can't save, as when its disk is full. Either closes the connection. **A node must reconnect and resend, in order, every result that didn't get `OK`.** Sending one twice is harmless. But a line that got `ERR bad` will get it again, so it has to be corrected first.
 
 ## Running it
 - It serves 4,000 connections at once, and further ones wait. Allow it a few more open files than that.
 - Nothing is ever deleted. A million servers with three tests each took 570 MB of memory at the peak, 160 MB of disk, and 2 s each to load and to stop. A stop needs room on the disk for a second copy.
 - At about three quarters of its memory, every result gets `ERR down`. That memory is the container's or the machine's, unless you set a limit such as `STET_MEMORY=2G`.
 - SIGTERM stops it cleanly. Do that before an upgrade, since after a crash only the same build will load the data. The same goes for a stop that logs `couldn't save a last snapshot`, as on a full disk, even though it exits with 0. Then mend the disk, and start and stop the same build again.
+- Copy the data only after a clean stop. A copy from a running or crashed collector that's cut short may load without its last results, and without an error.
 - Once it has data, set `DATA_THERE=1`, so that a mistyped `--data` can't start it with no failures on record.
 
 ## What's proved, and what's tested
@@ -52,7 +53,7 @@ These are proved of the functions that the storage engine is given (src/engine.s
 - It's passed exactly when it has no failure and every required test has passed. Otherwise it's pending, and the verdict names just the missing tests.
 - A failed verdict cites the server's first failure, and a passed one cites the result that left no required test missing.
 - The rework list has each failed server once, in the order in which they failed, and no other. It only grows at its end, and each page is the part of it that was asked for.
-- The required tests are just those that `--tests` names.
+- The required tests are just those in the value of `--tests`. That a second `--tests` is refused is only tested.
 - A snapshot's rows rebuild all that was on record, and the bytes of each row and each logged batch read back as what was written.
 
 These are proved of reading one line and writing one reply (src/protocol.stet):
@@ -66,7 +67,7 @@ The proofs stop at the event loop (src/clients.stet), at the call that hands its
 - That concurrent clients' answers fit a one-at-a-time order, whether they send single requests or batches, and while the disk fails and recovers.
 - That a failure outlasts a restart with another list of tests.
 - That a clean stop saves a snapshot, even with full memory or a slow disk, and that an earlier build's data loads.
-- That the collector won't start on data that's damaged or in use, or with `DATA_THERE=1` on none.
+- That the collector won't start on data that's been altered or is in use, or with `DATA_THERE=1` on none. It can't always tell that a log has lost its end.
 - The limits on lines, slow clients and connections, the `ERR` replies, and shutdown.
 
 A few things that only a bug could break are checked at run time, such as that the engine answers every batch. If one fails, the collector stops.
