@@ -165,14 +165,43 @@ const whole_snapshot_hex: Str = """
   323138343231333439362031200a
   """
 
-test "a snapshot that an earlier build saved whole is loaded, and saved again in rows" {
+// What the last build with one burn-in left after the same results, when it was stopped cleanly.
+const row_snapshot_hex: Str = """
+  0a0a0a0a0a0a0a0a0a0a0a0a0a0a0a0a0a0a0a0a0a0a0a0a0a0a0a0a0a0a0a0a0a0a0a0a0a0a0a0a0a0a0a0a0a0a31
+  373730383830363032202332203233360a0a3339333635313830313120302052c197b505c25c1a4642524f4b454e83
+  766b0d88ccff01446469736b4161c25c1a44414c534f83766b0d88ccff024366616e4161c3278444474f4f44446469
+  736b83766b0d88ccff03446469736b4161c3278444474f4f44466d656d6f727983766b0d88ccff04466d656d6f7279
+  4162c327844642524f4b454e446469736b83766b0d88ccff05446469736b41610a0a32313834323133343936203120
+  0a
+  """
+
+// The same when it was killed. The batch in this log has a `VERDICT` and a `REWORK` too.
+const log_hex: Str = """
+  0a323138343231333439362031200a0a3534383930393632372031352052c197b5000a0a3231313138393633323220
+  333520546275696c6437974736dd4c703f0a0a3138353730353438313420333520438200007e3c0267c1502d84b416
+  08810d88ccff4642524f4b454ec0182f446469736b4161c1502d84b41608810d88ccff44414c534fc0182f4366616e
+  4161c1502d84b41608810d88ccff44474f4f44c0a5e6446469736b4161c12d8dc1d68b44474f4f44c1502d84b41608
+  810d88ccff44474f4f44c0a5e6466d656d6f72794162c1502d84b41608810d88ccff4642524f4b454ec0a5e6446469
+  736b4161c12d8dc11846000a
+  """
+
+table OldData    | hex: Str           | file_number: Int | is_log: Bool {
+  whole_snapshot | whole_snapshot_hex | 1                | false
+  row_snapshot   | row_snapshot_hex   | 1                | false
+  log            | log_hex            | 0                | true
+}
+
+test "an earlier build's data is loaded, and saved again in this build's rows" {
+  old_data = each(OldData.all)
   scenarios.run(main.main, autostart: false, () => {
-    saved = codec.from_hex(whole_snapshot_hex.replace("\n", "")) else panic("it's hex")
-    write_file("data/state_machine.0", "\n{"-".repeat(62)}\n")
-    write_file("data/state_machine.1", saved)
+    saved = codec.from_hex(old_data.hex.replace("\n", "")) else panic("it's hex")
+    write_file("data/state_machine.{old_data.file_number}", saved)
+    write_file("data/state_machine.{1 - old_data.file_number}", "\n{"-".repeat(62)}\n")
 
     for number in 6..=7 {
-      start(arguments("memory,disk"))
+      var settings = arguments("memory,disk")
+      if old_data.is_log and number == 6 { settings.insert(0, "DATA_NEW_RULES=1") }
+      start(settings)
       expect send("client-{number}", "VERDICT BROKEN\nVERDICT GOOD\nREWORK\nRESULT X fan PASS a\n")
         == "FAILED 1 disk a\nPASSED 4 memory b\nBROKEN\nALSO\nEND 2\nOK {number}\n"
     }
