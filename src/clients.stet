@@ -141,7 +141,10 @@ fn Clients.finish_turn(edit self, turn: Turn, outcome: BatchOutcome) {
   edit client = @active[turn.id]
   client.wants_turn = turn.end is :used_up
   match outcome {
-    :replies(replies) => for reply in replies { client.held_output.add(protocol.format(reply)) }
+    :replies(replies) => {
+      for reply in replies { client.held_output.add(protocol.format(reply)) }
+      if replies.last() is some(:unopened) { return @close(turn.id) }
+    }
     // Closing keeps a node's later results from running ahead of those that it has to resend.
     :down(failure) => {
       Log.line("can't serve a request: {failure}")

@@ -5,15 +5,22 @@ part engine_proofs
 import bytes { Bytes }
 import error
 import server/state_machine
-import ./results { Report, Serial }
+import ./results { BurnIn, BurnInNumber, Report }
 import ./verdicts { Book, History, Page, Plan, Verdict }
 
-// The engine wants a type for refusals, but the Book accepts every result.
+// The engine wants a type for refusals, but a Batch is never refused as a whole.
 pub data Refusal {}
 
-pub type Query = verdict(Serial) | rework(skip: Size)
+pub type Query = verdict(BurnIn) | rework(skip: Size)
 pub type Request = report(Report) | query(Query)
-pub type Reply = saved(number: Int) | verdict(Verdict) | rework(Page)
+
+pub type Reply =
+  | saved(number: Int)
+  // The result's burn-in isn't open. The rest of its Batch isn't run, and gets no replies.
+  | unopened
+  | refused(current: BurnInNumber)
+  | verdict(Verdict)
+  | rework(Page)
 
 // Requests that one client sent together. They're one command, so that all are saved or none is.
 // When the disk falters, the engine may refuse a command and accept the next. If each result were a
@@ -46,7 +53,8 @@ fn answer(book: Book, plan: Plan, query: Query) -> Reply {
   }
 
   match query {
-    :verdict(serial) => :verdict(book.verdict(serial, plan))
+    :verdict(burn_in) if book.is_open(burn_in) => :verdict(book.verdict(burn_in, plan))
+    :verdict(burn_in) => :refused(book.current_number(burn_in.serial))
     :rework(skip) => :rework(book.rework_page(skip))
   }
 }
@@ -58,11 +66,15 @@ fn execute(edit book: Book, plan: Plan, batch: Batch) -> List<Reply> {
   for index, request in batch.requests {
     // Each request sees the results that came before it in the batch.
     invariant follows_history(old book, book, batch.requests[..index], replies, plan)
+    invariant not replies.has(:unopened)
 
     replies.push(match request {
-      :report(report) => :saved(book.record(report))
+      :report(report) if book.is_open(report.burn_in()) => :saved(book.record(report))
+      :report(_) => :unopened
       :query(query) => answer(book, plan, query)
     })
+
+    if replies.last() is some(:unopened) { break }
   }
 
   replies
@@ -118,7 +130,7 @@ pub fn call_all(take batches: List<Batch>) -> List<BatchOutcome> {
   for reply in take state_machine.call_all(Engine, calls) {
     outcomes.push(match take reply {
       :answered(replies) | :looked_up(replies) => :replies(replies)
-      :refused(_) => panic("the Book accepts every result")
+      :refused(_) => panic("a Batch is never refused")
       :failed(failure) => :down(failure)
     })
   }

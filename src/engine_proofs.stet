@@ -5,26 +5,36 @@ part of engine
 spec fn extended(history: [Report], requests: [Request]) -> [Report] {
   last = requests.last() else return history
   earlier = extended(history, requests[..requests.size - 1])
-  if last is :report(report) { earlier + [report] } else { earlier }
+  if last is :report(report) and report.burn_in_number == 1 { earlier + [report] } else { earlier }
 }
 
 spec fn is_right_answer(reply: Reply, query: Query, history: [Report], plan: Plan) -> Bool {
   match query {
-    :verdict(serial) =>
-      reply is :verdict(verdict) and verdicts.is_right_verdict(verdict, history, serial, plan)
+    :verdict(burn_in) if burn_in.number == 1 =>
+      reply is :verdict(verdict) and verdicts.is_right_verdict(verdict, history, burn_in, plan)
+    :verdict(_) => reply is :refused(1)
     :rework(skip) => reply is :rework(page) and verdicts.is_right_page(page, history, skip)
   }
 }
 
 spec fn is_right_reply(reply: Reply, request: Request, history: [Report], plan: Plan) -> Bool {
   match request {
-    :report(_) => reply is :saved(number) and number == history.size + 1
+    :report(report) if report.burn_in_number == 1 =>
+      reply is :saved(number) and number == history.size + 1
+    :report(_) => reply is :unopened
     :query(query) => is_right_answer(reply, query, history, plan)
   }
 }
 
-// Whatever history the Book had, it now has the new results too, and each request got the right
-// reply for the results before it.
+// Whether every request has a reply, up to the first result for a burn-in that isn't open.
+spec fn stops_only_at_unopened(requests: [Request], replies: [Reply]) -> Bool {
+  replies.size <= requests.size
+    and (replies.size == requests.size or replies.last() is some(:unopened))
+    and every index in 0..replies.size - 1 { replies[index] is not :unopened }
+}
+
+// Whatever history the Book had, it now has the results that were answered too, and each request
+// got the right reply for the results before it.
 spec fn follows_history(
   before: Book,
   after: Book,
@@ -32,11 +42,12 @@ spec fn follows_history(
   replies: [Reply],
   plan: Plan,
 ) -> Bool {
-  replies.size == requests.size and every history: History {
+  stops_only_at_unopened(requests, replies) and every history: History {
     if before.summarizes(history.results) {
-      after.summarizes(extended(history.results, requests)) and every index, request in requests {
-        is_right_reply(replies[index], request, extended(history.results, requests[..index]), plan)
-      }
+      after.summarizes(extended(history.results, requests[..replies.size]))
+        and every index, reply in replies {
+          is_right_reply(reply, requests[index], extended(history.results, requests[..index]), plan)
+        }
     }
   }
 }

@@ -2,7 +2,7 @@
 part protocol_proofs
 
 import ./engine { Reply, Request }
-import ./results { Citation, Name, Outcome, Report, Serial }
+import ./results { BurnIn, BurnInNumber, Citation, Name, Outcome, Report, Serial }
 import ./verdicts { Page, Verdict }
 
 pub const max_line_size = 1_024
@@ -22,20 +22,42 @@ pub fn parse(line: [u8]) -> Request? {
   }
 
   match (try line.utf8()).words().list() {
-    ["RESULT", serial, test_name, outcome, node] => :report(Report {
-      serial: try parse_serial(serial),
-      test_name: try Name.of(test_name),
-      outcome: try parse_outcome(outcome),
-      node: try Name.of(node),
-    })
-    ["VERDICT", serial] => :query(:verdict(try parse_serial(serial)))
+    ["RESULT", serial, test_name, outcome, node] =>
+      :report(try parse_report(serial, test_name, outcome, node, 1))
+    ["RESULT", serial, test_name, outcome, node, number] =>
+      :report(try parse_report(serial, test_name, outcome, node, try parse_burn_in_number(number)))
+    ["VERDICT", serial] => :query(:verdict(try parse_burn_in(serial, 1)))
+    ["VERDICT", serial, number] =>
+      :query(:verdict(try parse_burn_in(serial, try parse_burn_in_number(number))))
     ["REWORK"] => :query(:rework(0))
     ["REWORK", skip] => :query(:rework(try Size.of(try skip.parse_digits(10))))
     else => none
   }
 }
 
+fn parse_report(
+  serial: Str,
+  test_name: Str,
+  outcome: Str,
+  node: Str,
+  burn_in_number: BurnInNumber,
+) -> Report? {
+  Report {
+    serial: try parse_serial(serial),
+    test_name: try Name.of(test_name),
+    outcome: try parse_outcome(outcome),
+    node: try Name.of(node),
+    burn_in_number,
+  }
+}
+
+fn parse_burn_in(serial: Str, number: BurnInNumber) -> BurnIn? {
+  BurnIn { serial: try parse_serial(serial), number }
+}
+
 fn parse_serial(word: Str) -> Serial? { Serial.of(word.upper_ascii()) }
+
+fn parse_burn_in_number(word: Str) -> BurnInNumber? { BurnInNumber.of(try word.parse_digits(10)) }
 
 table parse_outcome(word: Str) -> Outcome? {
   "PASS" => :passed
@@ -52,6 +74,8 @@ pub fn format(reply: Reply) -> Text {
 
   match reply {
     :saved(number) => "OK {number}\n"
+    :unopened => "ERR unopened\n"
+    :refused(current) => "REFUSED {current}\n"
     :verdict(verdict) => format_verdict(verdict)
     :rework(page) => format_page(page)
   }

@@ -13,6 +13,19 @@ test "a name has 1 to 64 printable ASCII characters" {
   expect parse("RESULT S1 disk PASS {name}") is none
 }
 
+test "a burn-in number is digits with a value from 1 to 999" {
+  (word, number) = each(("", 1), ("1", 1), ("999", 999), ("0000000000000000000002", 2))
+  expect parse("RESULT S1 disk PASS a {word}") is some(:report(report))
+    and report.burn_in_number == number
+  expect parse("VERDICT S1 {word}") is some(:query(:verdict(burn_in))) and burn_in.number == number
+}
+
+test "any other burn-in number makes a bad line" {
+  word = each("0", "000", "1000", "-1", "+1", "1.0", "1_0", "x", "1 1", "18446744073709551617")
+  expect parse("RESULT S1 disk PASS a {word}") is none
+  expect parse("VERDICT S1 {word}") is none
+}
+
 expect parse("RESULT S1 disk pass a") is none
 expect parse("RESULT S1 disk PASS a extra") is none
 expect parse("REWORK -1") is none

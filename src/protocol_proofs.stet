@@ -7,17 +7,30 @@ spec fn is_name(word: [u8]) -> Bool {
   1 <= word.size <= 64 and every byte in word { 33 <= byte <= 126 }
 }
 
+spec fn is_burn_in_number(word: [u8]) -> Bool {
+  word.parse_digits(10) is some(number) and 1 <= number <= 999
+}
+
+// Whether a line has this many words, or else a burn-in number after them.
+spec fn ends_with_optional_number(words: [List<u8>], size: Int) -> Bool {
+  words.size == size
+    or (words.size == size + 1 and words.last() is some(word) and is_burn_in_number(word))
+}
+
 spec fn is_request(words: [List<u8>]) -> Bool {
-  match words {
-    [verb, serial, test_name, outcome, node] => verb == "RESULT"
-      and is_name(serial)
-      and is_name(test_name)
-      and (outcome == "PASS" or outcome == "FAIL")
-      and is_name(node)
-    [verb, word] => (verb == "VERDICT" and is_name(word))
-      or (verb == "REWORK" and word.parse_digits(10) is some(skip) and skip <= Size.largest())
-    [verb] => verb == "REWORK"
-    else => false
+  verb = words.first() else return false
+  if verb == "RESULT" {
+    ends_with_optional_number(words, 5)
+      and is_name(words[1])
+      and is_name(words[2])
+      and (words[3] == "PASS" or words[3] == "FAIL")
+      and is_name(words[4])
+  } else if verb == "VERDICT" {
+    ends_with_optional_number(words, 2) and is_name(words[1])
+  } else {
+    verb == "REWORK"
+      and (words.size == 1
+        or (words.size == 2 and words[1].parse_digits(10) is some(skip) and skip <= Size.largest()))
   }
 }
 
@@ -27,25 +40,37 @@ spec fn is_in_capitals(serial: [u8], word: [u8]) -> Bool {
   }
 }
 
+// Whether a line that may end with a number after this many words gives that one.
+spec fn spells_optional_number(words: [List<u8>], size: Int, number: Int, if_absent: Int) -> Bool {
+  (words.size == size and number == if_absent)
+    or (words.size == size + 1
+      and words.last() is some(digits)
+      and digits.parse_digits(10) == number)
+}
+
 spec fn spells_request(words: [List<u8>], request: Request) -> Bool {
   match request {
-    :report(report) => words is [verb, serial, test_name, outcome, node]
+    :report(report) => words is [verb, serial, test_name, outcome, node, ..]
       and verb == "RESULT"
       and is_in_capitals(report.serial, serial)
       and report.test_name == test_name
       and outcome == (if report.outcome is :passed { "PASS" } else { "FAIL" })
       and report.node == node
-    :query(:verdict(serial)) =>
-      words is [verb, word] and verb == "VERDICT" and is_in_capitals(serial, word)
-    :query(:rework(skip)) => (words is [verb] and verb == "REWORK" and skip == 0)
-      or (words is [verb, digits] and verb == "REWORK" and digits.parse_digits(10) == skip)
+      and spells_optional_number(words, 5, report.burn_in_number, if_absent: 1)
+    :query(:verdict(burn_in)) => words is [verb, serial, ..]
+      and verb == "VERDICT"
+      and is_in_capitals(burn_in.serial, serial)
+      and spells_optional_number(words, 2, burn_in.number, if_absent: 1)
+    :query(:rework(skip)) => words is [verb, ..]
+      and verb == "REWORK"
+      and spells_optional_number(words, 1, skip, if_absent: 0)
   }
 }
 
 spec fn server_in(request: Request?) -> Serial? {
   match request {
     some(:report(report)) => report.serial
-    some(:query(:verdict(serial))) => serial
+    some(:query(:verdict(burn_in))) => burn_in.serial
     some(:query(:rework(_))) | none => none
   }
 }
@@ -73,6 +98,8 @@ spec fn citation_line(verdict_word: [u8], citation: Citation) -> [u8] {
 spec fn reply_bytes(reply: Reply) -> [u8] {
   match reply {
     :saved(number) => "OK " + signed_decimal(number) + "\n"
+    :unopened => "ERR unopened\n"
+    :refused(current) => "REFUSED " + signed_decimal(current) + "\n"
     :verdict(:failed(citation)) => citation_line("FAILED", citation)
     :verdict(:passed(citation)) => citation_line("PASSED", citation)
     :verdict(:pending(missing)) => "PENDING " + missing.join(" ") + "\n"

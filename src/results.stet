@@ -10,11 +10,31 @@ pub type Name = Text
 // A serial number is kept in capitals, so that a failure can't hide under another spelling.
 pub type Serial = Text where Name.of(it) is not none and it == it.upper_ascii()
 
+pub type BurnInNumber = Int where 1 <= it <= 999
+
+// One of a server's burn-ins, which needn't be open.
+pub data BurnIn { serial: Serial, number: BurnInNumber }
+
+pub BurnIn is Bytes {
+  version = 2
+
+  // Earlier builds logged only the serial number, since a server had one burn-in.
+  fn upgrade(take serial: Serial) -> BurnIn { BurnIn { serial, number: 1 } }
+}
+
 pub type Outcome = passed | failed
 
-pub data Report { serial: Serial, test_name: Name, outcome: Outcome, node: Name }
+pub data Report {
+  serial: Serial,
+  test_name: Name,
+  outcome: Outcome,
+  node: Name,
+  burn_in_number: BurnInNumber = 1,
+}
 
 pub Report is Bytes
+
+pub fn Report.burn_in(self) -> BurnIn { BurnIn { serial: @serial, number: @burn_in_number } }
 
 // A result as it's cited. Results are numbered from 1, in the order in which they're received.
 pub data Citation { number: Int, test_name: Name, node: Name }

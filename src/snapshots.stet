@@ -2,10 +2,13 @@
 // give up on snapshots long before it stopped accepting results.
 part of verdicts
 
+// Burn-in 1 keeps the rows that earlier builds wrote, which have no burn-in number.
 pub type Row =
   | result_count(Int)
   | first_failure(serial: Serial, citation: Citation)
   | first_pass(serial: Serial, test_name: Name, citation: Citation)
+  | later_failure(burn_in: BurnIn, citation: Citation)
+  | later_pass(burn_in: BurnIn, test_name: Name, citation: Citation)
 
 pub Row is Bytes
 
@@ -18,27 +21,44 @@ data WholeBook {
 
 WholeBook is Bytes
 
+fn failure_row(burn_in: BurnIn, citation: Citation) -> Row {
+  if burn_in.number == 1 { return :first_failure(burn_in.serial, citation) }
+  :later_failure(burn_in, citation)
+}
+
+fn pass_row(burn_in: BurnIn, test_name: Name, citation: Citation) -> Row {
+  if burn_in.number == 1 { return :first_pass(burn_in.serial, test_name, citation) }
+  :later_pass(burn_in, test_name, citation)
+}
+
 pub Book is InRows {
   fn each_row(self, save: fn(take Row)) {
     save(:result_count(@result_count))
-    for serial, citation in @first_failures { save(:first_failure(serial, citation)) }
-    for (serial, test_name), citation in @first_passes {
-      save(:first_pass(serial, test_name, citation))
+    for burn_in, citation in @first_failures { save(failure_row(burn_in, citation)) }
+    for (burn_in, test_name), citation in @first_passes {
+      save(pass_row(burn_in, test_name, citation))
     }
   }
 
   fn restore(edit self, row: Row) {
     match row {
       :result_count(count) => @result_count = count
-      :first_failure(serial, citation) => @first_failures[serial] = citation
-      :first_pass(serial, test_name, citation) => @first_passes[(serial, test_name)] = citation
+      :first_failure(serial, citation) => @add_failure(BurnIn { serial, number: 1 }, citation)
+      :first_pass(serial, test_name, citation) =>
+        @first_passes[(BurnIn { serial, number: 1 }, test_name)] = citation
+      :later_failure(burn_in, citation) => @add_failure(burn_in, citation)
+      :later_pass(burn_in, test_name, citation) => @first_passes[(burn_in, test_name)] = citation
     }
   }
 
   fn restore_whole(edit self, saved: [u8]) -> Bool {
     whole = bytes.try_decode<WholeBook>(saved) else return false
-    WholeBook { result_count, first_failures, first_passes } = take whole
-    self = Book { result_count, first_failures, first_passes }
+    self = Book { result_count: whole.result_count }
+    for serial, citation in whole.first_failures { @restore(:first_failure(serial, citation)) }
+    for (serial, test_name), citation in whole.first_passes {
+      @restore(:first_pass(serial, test_name, citation))
+    }
+
     true
   }
 }

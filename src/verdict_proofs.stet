@@ -6,37 +6,46 @@ part of verdicts
 // Unlike a List in code, this can be of any size.
 pub spec data History { results: List<Report> }
 
-// Whether the server has a failure among the first `count` results.
-spec fn has_failed(history: [Report], count: Int, serial: Serial) -> Bool {
+spec fn is_for(report: Report, burn_in: BurnIn) -> Bool {
+  report.serial == burn_in.serial and report.burn_in_number == burn_in.number
+}
+
+// Whether the burn-in has a failure among the first `count` results.
+spec fn has_failed(history: [Report], count: Int, burn_in: BurnIn) -> Bool {
   any index in 0..history.size {
-    index < count and history[index].serial == serial and history[index].outcome is :failed
+    index < count and is_for(history[index], burn_in) and history[index].outcome is :failed
   }
 }
 
-// Whether the server has a pass of this test among the first `count` results.
-spec fn has_passed(history: [Report], count: Int, serial: Serial, test_name: Name) -> Bool {
+// Whether the burn-in has a pass of this test among the first `count` results.
+spec fn has_passed(history: [Report], count: Int, burn_in: BurnIn, test_name: Name) -> Bool {
   any index in 0..history.size {
     index < count
-      and history[index].serial == serial
+      and is_for(history[index], burn_in)
       and history[index].outcome is :passed
       and history[index].test_name == test_name
   }
 }
 
-spec fn has_passed_all(history: [Report], count: Int, serial: Serial, plan: Plan) -> Bool {
-  every test_name in plan { has_passed(history, count, serial, test_name) }
+spec fn has_passed_all(history: [Report], count: Int, burn_in: BurnIn, plan: Plan) -> Bool {
+  every test_name in plan { has_passed(history, count, burn_in, test_name) }
 }
 
-// Whether a citation describes a result that this server really had, with this outcome.
+// Whether a citation describes a result that this burn-in really had, with this outcome.
 spec fn is_genuine(
   citation: Citation,
   history: [Report],
-  serial: Serial,
+  burn_in: BurnIn,
   outcome: Outcome,
 ) -> Bool {
   1 <= citation.number <= history.size
-    and history[citation.number - 1]
-      == Report { serial, test_name: citation.test_name, outcome, node: citation.node }
+    and history[citation.number - 1] == Report {
+      serial: burn_in.serial,
+      test_name: citation.test_name,
+      outcome,
+      node: citation.node,
+      burn_in_number: burn_in.number,
+    }
 }
 
 // ## The rules
@@ -44,26 +53,26 @@ spec fn is_genuine(
 pub spec fn is_right_verdict(
   verdict: Verdict,
   history: [Report],
-  serial: Serial,
+  burn_in: BurnIn,
   plan: Plan,
 ) -> Bool {
-  has_failure = has_failed(history, history.size, serial)
-  has_all_passes = has_passed_all(history, history.size, serial, plan)
+  has_failure = has_failed(history, history.size, burn_in)
+  has_all_passes = has_passed_all(history, history.size, burn_in, plan)
   match verdict {
-    // A single failure fails a server, and the verdict cites the first one received.
+    // A single failure fails a burn-in, and the verdict cites the first one received.
     :failed(citation) => has_failure
-      and is_genuine(citation, history, serial, :failed)
-      and not has_failed(history, citation.number - 1, serial)
+      and is_genuine(citation, history, burn_in, :failed)
+      and not has_failed(history, citation.number - 1, burn_in)
     // A passed verdict cites the result that left no required test missing.
     :passed(citation) => not has_failure
       and has_all_passes
-      and is_genuine(citation, history, serial, :passed)
-      and has_passed_all(history, citation.number, serial, plan)
-      and not has_passed_all(history, citation.number - 1, serial, plan)
+      and is_genuine(citation, history, burn_in, :passed)
+      and has_passed_all(history, citation.number, burn_in, plan)
+      and not has_passed_all(history, citation.number - 1, burn_in, plan)
     // A pending verdict names just the required tests that haven't passed.
     :pending(missing) => not has_failure and not has_all_passes and every test_name: Name {
       missing.has(test_name)
-        == (plan.has(test_name) and not has_passed(history, history.size, serial, test_name))
+        == (plan.has(test_name) and not has_passed(history, history.size, burn_in, test_name))
     }
   }
 }
@@ -81,7 +90,11 @@ spec fn failed_in_order(history: [Report]) -> [Serial] {
 
 pub proof fn each_failed_server_is_listed_once(history: [Report], serial: Serial) {
   claim failed_in_order(history).count(listed => listed == serial)
-    == if has_failed(history, history.size, serial) { 1 } else { 0 }
+    == if history.any(report => report.serial == serial and report.outcome is :failed) {
+      1
+    } else {
+      0
+    }
 }
 
 pub spec fn is_right_page(page: Page, history: [Report], skip: Size) -> Bool {
@@ -92,11 +105,13 @@ pub spec fn is_right_page(page: Page, history: [Report], skip: Size) -> Bool {
 }
 
 // The whole list that `rework_page` gives a part of.
-spec fn Book.rework_list(self) -> [Serial] { @first_failures.keys() }
+spec fn Book.rework_list(self) -> [Serial] {
+  @rework.map(index => @first_failures.entry_list()[index].key.serial)
+}
 
 pub proof fn rework_list_has_each_failed_server_once(book: Book, serial: Serial, plan: Plan) {
   claim book.rework_list().count(listed => listed == serial)
-    == if book.verdict(serial, plan) is :failed(_) { 1 } else { 0 }
+    == if book.verdict(BurnIn { serial, number: 1 }, plan) is :failed(_) { 1 } else { 0 }
 }
 
 // ## How a Book relates to its history
@@ -105,8 +120,8 @@ pub proof fn rework_list_has_each_failed_server_once(book: Book, serial: Serial,
 pub spec fn Book.summarizes(self, history: [Report]) -> Bool {
   @result_count == history.size
     and @rework_list() == failed_in_order(history)
-    and (every serial, citation in @first_failures {
-      is_genuine(citation, history, serial, :failed)
+    and (every burn_in, citation in @first_failures {
+      is_genuine(citation, history, burn_in, :failed)
     })
     and (every key, citation in @first_passes {
       citation.test_name == key.1 and is_genuine(citation, history, key.0, :passed)
@@ -117,8 +132,8 @@ pub spec fn Book.summarizes(self, history: [Report]) -> Bool {
 // Whether the Book has a result like this one, whose number is no later than `number`.
 spec fn Book.has_first_by(self, report: Report, number: Int) -> Bool {
   first = match report.outcome {
-    :failed => @first_failures.get(report.serial)
-    :passed => @first_passes.get((report.serial, report.test_name))
+    :failed => @first_failures.get(report.burn_in())
+    :passed => @first_passes.get((report.burn_in(), report.test_name))
   }
 
   first is some(citation) and citation.number <= number

@@ -3,7 +3,7 @@ part snapshots, verdict_proofs
 
 import bytes { Bytes }
 import server/state_machine { InRows }
-import ./results { Citation, Name, Outcome, Report, Serial }
+import ./results { BurnIn, BurnInNumber, Citation, Name, Outcome, Report, Serial }
 
 const page_size = 1_000
 
@@ -15,13 +15,21 @@ pub type Verdict = pending(missing: List<Name>) | passed(Citation) | failed(Cita
 // Part of the rework list. `end` is how many servers the list has up to the end of this page.
 pub data Page { serials: List<Serial>, end: Size, has_more: Bool }
 
+// A position in a Book's `first_failures`, which only grows at its end. It takes less memory than
+// another copy of the serial number would.
+type FailureIndex = Size
+
 // Only firsts are kept, so a repeated result changes nothing and takes no room. Verdicts aren't
 // stored, so they always follow the Plan that's in force.
 pub type Book {
   result_count: Int = 0,
-  first_failures: Map<Serial, Citation> = Map(),
-  first_passes: Map<(Serial, Name), Citation> = Map(),
+  first_failures: Map<BurnIn, Citation> = Map(),
+  first_passes: Map<(BurnIn, Name), Citation> = Map(),
+  // The failures of burn-in 1. Every server that ever failed has just one of those.
+  rework: List<FailureIndex> = [],
 }
+  claim @rework == range_list(0, @first_failures.size)
+    .filter(index => @first_failures.entry_list()[index].key.number == 1)
 
 pub fn Book.new() -> Book {
   claim result.summarizes([])
@@ -29,8 +37,15 @@ pub fn Book.new() -> Book {
   Book {}
 }
 
+pub fn Book.current_number(self, _serial: Serial) -> BurnInNumber { 1 }
+
+pub fn Book.is_open(self, burn_in: BurnIn) -> Bool {
+  burn_in.number <= @current_number(burn_in.serial)
+}
+
 // Returns the result's number.
 pub fn Book.record(edit self, report: Report) -> Int {
+  proved require @is_open(report.burn_in())
   claim result == @result_count == old @result_count + 1
   claim every history: History {
     if (old self).summarizes(history.results) {
@@ -38,11 +53,11 @@ pub fn Book.record(edit self, report: Report) -> Int {
     }
   }
 
-  // A failed server never ships, and its verdict goes on citing the same result.
-  claim every serial: Serial {
+  // A failed burn-in never ships a server, and its verdict goes on citing the same result.
+  claim every burn_in: BurnIn {
     every plan: Plan {
-      if (old self).verdict(serial, plan) is :failed(citation) {
-        @verdict(serial, plan) == :failed(citation)
+      if (old self).verdict(burn_in, plan) is :failed(citation) {
+        @verdict(burn_in, plan) == :failed(citation)
       }
     }
   }
@@ -53,25 +68,32 @@ pub fn Book.record(edit self, report: Report) -> Int {
   @result_count += 1
   citation = Citation { number: @result_count, test_name: report.test_name, node: report.node }
   match report.outcome {
-    :failed => _ = @first_failures.get_or_insert(report.serial, citation)
-    :passed => _ = @first_passes.get_or_insert((report.serial, report.test_name), citation)
+    :failed => @add_failure(report.burn_in(), citation)
+    :passed => _ = @first_passes.get_or_insert((report.burn_in(), report.test_name), citation)
   }
 
   @result_count
 }
 
-pub fn Book.verdict(self, serial: Serial, plan: Plan) -> Verdict {
+fn Book.add_failure(edit self, take burn_in: BurnIn, take citation: Citation) {
+  if @first_failures.has(burn_in) { return }
+
+  if burn_in.number == 1 { @rework.push(@first_failures.size) }
+  @first_failures[burn_in] = citation
+}
+
+pub fn Book.verdict(self, burn_in: BurnIn, plan: Plan) -> Verdict {
   claim never panics
   claim every history: History {
-    if @summarizes(history.results) { is_right_verdict(result, history.results, serial, plan) }
+    if @summarizes(history.results) { is_right_verdict(result, history.results, burn_in, plan) }
   }
 
-  if @first_failures.get(serial) is some(failure) { return :failed(failure) }
+  if @first_failures.get(burn_in) is some(failure) { return :failed(failure) }
 
-  missing = plan.filter(test_name => not @first_passes.has((serial, test_name)))
+  missing = plan.filter(test_name => not @first_passes.has((burn_in, test_name)))
   if not missing.is_empty() { return :pending(missing) }
 
-  passes = plan.map(test_name => @first_passes[(serial, test_name)])
+  passes = plan.map(test_name => @first_passes[(burn_in, test_name)])
   :passed(passes.max_by(pass => pass.number) else panic("a plan has at least one test"))
 }
 
@@ -87,9 +109,12 @@ pub fn Book.rework_page(self, skip: Size) -> Page {
     if @summarizes(history.results) { is_right_page(result, history.results, skip) }
   }
 
-  total = @first_failures.size
+  total = @rework.size
   end = min(skip + page_size, total)
   var serials = List<Serial>()
-  for position in skip..end { serials.push(@first_failures.key_at(position)) }
+  for position in skip..end {
+    serials.push(@first_failures.key_at(@rework[position]).serial)
+  }
+
   Page { serials, end, has_more: end < total }
 }

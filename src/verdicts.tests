@@ -1,4 +1,6 @@
-const burn_in: Plan = ["memory", "disk"]
+const usual_plan: Plan = ["memory", "disk"]
+
+fn first(serial: Serial) -> BurnIn { BurnIn { serial, number: 1 } }
 
 // The Book after these results for the server S1.
 fn book_of(outcomes: [(Name, Outcome)]) -> Book {
@@ -12,28 +14,28 @@ fn book_of(outcomes: [(Name, Outcome)]) -> Book {
 
 test "a failed verdict cites the first failure, whatever follows" {
   book = book_of([("disk", :failed), ("disk", :passed), ("memory", :passed), ("memory", :failed)])
-  expect book.verdict("S1", burn_in) is :failed(Citation { number: 1, .. })
-  expect book.verdict("S2", burn_in) == :pending(["memory", "disk"])
+  expect book.verdict(first("S1"), usual_plan) is :failed(Citation { number: 1, .. })
+  expect book.verdict(first("S2"), usual_plan) == :pending(["memory", "disk"])
 }
 
 test "a failure after a pass fails the server, even if its test isn't required" {
   book = book_of([("disk", :passed), ("memory", :passed), (each("disk", "fan"), :failed)])
-  expect book.verdict("S1", burn_in) is :failed(Citation { number: 3, .. })
+  expect book.verdict(first("S1"), usual_plan) is :failed(Citation { number: 3, .. })
 }
 
 test "a repeated or unrequired pass doesn't stand in for a missing one" {
   book = book_of([("disk", :passed), ("disk", :passed), ("fan", :passed)])
-  expect book.verdict("S1", burn_in) == :pending(["memory"])
+  expect book.verdict(first("S1"), usual_plan) == :pending(["memory"])
 }
 
 test "a passed verdict goes on citing the result that completed it" {
   book = book_of([("memory", :passed), ("disk", :passed), ("memory", :passed), ("disk", :passed)])
-  expect book.verdict("S1", burn_in)
+  expect book.verdict(first("S1"), usual_plan)
     == :passed(Citation { number: 2, test_name: "disk", node: "a" })
 }
 
 test "a server is judged by the plan in force" {
   book = book_of([("memory", :passed), ("fan", :passed), ("disk", :passed)])
-  expect book.verdict("S1", ["memory", "disk", "thermal"]) == :pending(["thermal"])
-  expect book.verdict("S1", ["memory", "fan"]) is :passed(Citation { number: 2, .. })
+  expect book.verdict(first("S1"), ["memory", "disk", "thermal"]) == :pending(["thermal"])
+  expect book.verdict(first("S1"), ["memory", "fan"]) is :passed(Citation { number: 2, .. })
 }
