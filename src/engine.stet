@@ -1,23 +1,24 @@
-// Keeps the Book on disk as a log of results. One task runs all requests, one at a time, and none
-// is answered until everything that it saw has been saved.
+// Keeps the Book on disk as a log of results and retests. One task runs all requests, one at a
+// time, and none is answered until everything that it saw has been saved.
 part engine_proofs
 
 import bytes { Bytes }
 import error
 import server/state_machine
-import ./results { BurnIn, BurnInNumber, Report }
+import ./results { BurnIn, BurnInNumber, Name, Report, Retest }
 import ./verdicts { Book, History, Page, Plan, Verdict }
 
 // The engine wants a type for refusals, but a Batch is never refused as a whole.
 pub data Refusal {}
 
 pub type Query = verdict(BurnIn) | rework(skip: Size)
-pub type Request = report(Report) | query(Query)
+pub type Request = report(Report) | retest(Retest) | query(Query)
 
 pub type Reply =
   | saved(number: Int)
   // The result's burn-in isn't open. The rest of its Batch isn't run, and gets no replies.
   | unopened
+  | opened(number: BurnInNumber, technician: Name)
   | refused(current: BurnInNumber)
   | verdict(Verdict)
   | rework(Page)
@@ -49,7 +50,7 @@ const config: state_machine.Config<Batch> = state_machine.Config<Batch> {
 
 fn answer(book: Book, plan: Plan, query: Query) -> Reply {
   claim every history: History {
-    if book.summarizes(history.results) { is_right_answer(result, query, history.results, plan) }
+    if book.summarizes(history) { is_right_answer(result, query, history, plan) }
   }
 
   match query {
@@ -59,18 +60,28 @@ fn answer(book: Book, plan: Plan, query: Query) -> Reply {
   }
 }
 
+// The reply goes by who has opened the burn-in, so a request that's sent again gets the same one.
+fn run_retest(edit book: Book, retest: Retest) -> Reply {
+  book.retest(retest)
+  match book.opener(retest.burn_in) {
+    some(technician) => :opened(retest.burn_in.number, technician)
+    none => :refused(book.current_number(retest.burn_in.serial))
+  }
+}
+
 fn execute(edit book: Book, plan: Plan, batch: Batch) -> List<Reply> {
   claim follows_history(old book, book, batch.requests, result, plan)
 
   var replies = List<Reply>()
   for index, request in batch.requests {
-    // Each request sees the results that came before it in the batch.
+    // Each request sees the results and openings that came before it in the batch.
     invariant follows_history(old book, book, batch.requests[..index], replies, plan)
     invariant not replies.has(:unopened)
 
     replies.push(match request {
       :report(report) if book.is_open(report.burn_in()) => :saved(book.record(report))
       :report(_) => :unopened
+      :retest(retest) => run_retest(edit book, retest)
       :query(query) => answer(book, plan, query)
     })
 
@@ -88,7 +99,7 @@ pub fn run(folder: Path, plan: Plan, serve: concurrent fn() fails error.Error) {
     // These three are all that the engine does with the Book. The first starts it with no history,
     // and the others follow any history, so the claims cover every reply of every run.
     () => {
-      claim result.summarizes([])
+      claim result.summarizes(verdicts.no_history())
 
       Book.new()
     },
@@ -107,10 +118,11 @@ pub fn run(folder: Path, plan: Plan, serve: concurrent fn() fails error.Error) {
   )
 }
 
-// A Batch with no results isn't logged, so it's answered even when the disk is full.
+// A Batch of only questions isn't logged, so it's answered even when the disk is full.
 fn as_call(take batch: Batch) -> state_machine.Call<Batch, List<Query>> {
   claim match result {
-    :execute(command) => command == batch and batch.requests.any(request => request is :report(_))
+    :execute(command) =>
+      command == batch and batch.requests.any(request => request is not :query(_))
     :look_up(queries) => queries.map(query => Request.query(query)) == batch.requests
   }
 

@@ -1,27 +1,40 @@
-// Says what the engine's replies have to be, in terms of the results received before each one.
+// Says what the engine's replies have to be, in terms of the history before each one.
 part of engine
 
 // The history once these requests have run.
-spec fn extended(history: [Report], requests: [Request]) -> [Report] {
+spec fn extended(history: History, requests: [Request]) -> History {
   last = requests.last() else return history
   earlier = extended(history, requests[..requests.size - 1])
-  if last is :report(report) and report.burn_in_number == 1 { earlier + [report] } else { earlier }
-}
-
-spec fn is_right_answer(reply: Reply, query: Query, history: [Report], plan: Plan) -> Bool {
-  match query {
-    :verdict(burn_in) if burn_in.number == 1 =>
-      reply is :verdict(verdict) and verdicts.is_right_verdict(verdict, history, burn_in, plan)
-    :verdict(_) => reply is :refused(1)
-    :rework(skip) => reply is :rework(page) and verdicts.is_right_page(page, history, skip)
+  match last {
+    :report(report) => earlier.after_report(report)
+    :retest(retest) => earlier.after_retest(retest)
+    :query(_) => earlier
   }
 }
 
-spec fn is_right_reply(reply: Reply, request: Request, history: [Report], plan: Plan) -> Bool {
+spec fn is_refusal(reply: Reply, burn_in: BurnIn, history: History) -> Bool {
+  reply is :refused(current) and current == history.current_number(burn_in.serial)
+}
+
+spec fn is_right_answer(reply: Reply, query: Query, history: History, plan: Plan) -> Bool {
+  match query {
+    :verdict(burn_in) if history.is_open(burn_in) => reply is :verdict(verdict)
+      and verdicts.is_right_verdict(verdict, history.results, burn_in, plan)
+    :verdict(burn_in) => is_refusal(reply, burn_in, history)
+    :rework(skip) => reply is :rework(page) and verdicts.is_right_page(page, history.results, skip)
+  }
+}
+
+spec fn is_right_reply(reply: Reply, request: Request, history: History, plan: Plan) -> Bool {
   match request {
-    :report(report) if report.burn_in_number == 1 =>
-      reply is :saved(number) and number == history.size + 1
+    :report(report) if history.is_open(report.burn_in()) =>
+      reply is :saved(number) and number == history.results.size + 1
     :report(_) => reply is :unopened
+    // The reply names whoever opened the burn-in, by this request or an earlier one.
+    :retest(retest) => match history.after_retest(retest).opener(retest.burn_in) {
+      some(technician) => reply == :opened(retest.burn_in.number, technician)
+      none => is_refusal(reply, retest.burn_in, history)
+    }
     :query(query) => is_right_answer(reply, query, history, plan)
   }
 }
@@ -33,8 +46,8 @@ spec fn stops_only_at_unopened(requests: [Request], replies: [Reply]) -> Bool {
     and every index in 0..replies.size - 1 { replies[index] is not :unopened }
 }
 
-// Whatever history the Book had, it now has the results that were answered too, and each request
-// got the right reply for the results before it.
+// Whatever history the Book had, the requests that were answered have extended it, and each got
+// the right reply for the history before it.
 spec fn follows_history(
   before: Book,
   after: Book,
@@ -43,10 +56,10 @@ spec fn follows_history(
   plan: Plan,
 ) -> Bool {
   stops_only_at_unopened(requests, replies) and every history: History {
-    if before.summarizes(history.results) {
-      after.summarizes(extended(history.results, requests[..replies.size]))
+    if before.summarizes(history) {
+      after.summarizes(extended(history, requests[..replies.size]))
         and every index, reply in replies {
-          is_right_reply(reply, requests[index], extended(history.results, requests[..index]), plan)
+          is_right_reply(reply, requests[index], extended(history, requests[..index]), plan)
         }
     }
   }
@@ -54,10 +67,8 @@ spec fn follows_history(
 
 spec fn answers_from_history(book: Book, queries: [Query], replies: [Reply], plan: Plan) -> Bool {
   replies.size == queries.size and every history: History {
-    if book.summarizes(history.results) {
-      every index, query in queries {
-        is_right_answer(replies[index], query, history.results, plan)
-      }
+    if book.summarizes(history) {
+      every index, query in queries { is_right_answer(replies[index], query, history, plan) }
     }
   }
 }

@@ -1,9 +1,9 @@
 // These tests run the real main on a simulated network, disk and clock.
 import server/scenarios {
-  checkpoint, close, kill, power_loss, set_disk_fault, start, send_sigterm, wait, write_bytes,
+  checkpoint, close, power_loss, set_disk_fault, start, send_sigterm, wait, write_bytes,
 }
 import ./model
-import ./scenes { arguments, send, with_server }
+import ./scenes { Stop, restart, send, with_server }
 
 with scenarios
 
@@ -129,19 +129,6 @@ test "a silent connection is closed after ten minutes" {
     wait(1m)
     expect write_bytes("a", "", 1s).is_closed()
   })
-}
-
-// A clean stop leaves the results in a snapshot, and the other two leave them in the log.
-type Stop = clean | killed | power_failure
-
-fn restart(stop: Stop, tests: Str) {
-  match stop {
-    :clean => send_sigterm()
-    :killed => kill()
-    :power_failure => power_loss()
-  }
-
-  start(arguments(tests))
 }
 
 test "after a restart with another list of tests, a failure stays and the rest are judged anew" {

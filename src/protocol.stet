@@ -2,7 +2,7 @@
 part protocol_proofs
 
 import ./engine { Reply, Request }
-import ./results { BurnIn, BurnInNumber, Citation, Name, Outcome, Report, Serial }
+import ./results { BurnIn, BurnInNumber, Citation, Name, Outcome, Report, Retest, Serial }
 import ./verdicts { Page, Verdict }
 
 pub const max_line_size = 1_024
@@ -16,8 +16,12 @@ pub fn parse(line: [u8]) -> Request? {
   claim (result is not none) == (is_utf8(line) and is_request(words))
   claim if result is some(request) { spells_request(words, request) }
 
-  // A line whose outcome is FAIL is never taken for a pass, or for anything but a failure.
-  claim if result is some(request) and words.size > 3 and words[3] == "FAIL" {
+  // A line whose outcome is FAIL is never taken for a pass, or for anything but a failure. In a
+  // RETEST, that word is a technician's name.
+  claim if result is some(request)
+      and words.size > 3
+      and words[0] != "RETEST"
+      and words[3] == "FAIL" {
     request is :report(report) and report.outcome is :failed
   }
 
@@ -26,6 +30,10 @@ pub fn parse(line: [u8]) -> Request? {
       :report(try parse_report(serial, test_name, outcome, node, 1))
     ["RESULT", serial, test_name, outcome, node, number] =>
       :report(try parse_report(serial, test_name, outcome, node, try parse_burn_in_number(number)))
+    ["RETEST", serial, number, technician] => :retest(Retest {
+      burn_in: try parse_burn_in(serial, try parse_burn_in_number(number)),
+      technician: try Name.of(technician),
+    })
     ["VERDICT", serial] => :query(:verdict(try parse_burn_in(serial, 1)))
     ["VERDICT", serial, number] =>
       :query(:verdict(try parse_burn_in(serial, try parse_burn_in_number(number))))
@@ -75,6 +83,7 @@ pub fn format(reply: Reply) -> Text {
   match reply {
     :saved(number) => "OK {number}\n"
     :unopened => "ERR unopened\n"
+    :opened(number, technician) => "OPENED {number} {technician}\n"
     :refused(current) => "REFUSED {current}\n"
     :verdict(verdict) => format_verdict(verdict)
     :rework(page) => format_page(page)

@@ -11,6 +11,8 @@ test "a name has 1 to 64 printable ASCII characters" {
   expect parse("RESULT {name} disk PASS a") is none
   expect parse("RESULT S1 {name} PASS a") is none
   expect parse("RESULT S1 disk PASS {name}") is none
+  expect parse("RETEST {name} 2 ann") is none
+  expect parse("RETEST S1 2 {name}") is none
 }
 
 test "a burn-in number is digits with a value from 1 to 999" {
@@ -24,6 +26,7 @@ test "any other burn-in number makes a bad line" {
   word = each("0", "000", "1000", "-1", "+1", "1.0", "1_0", "x", "1 1", "18446744073709551617")
   expect parse("RESULT S1 disk PASS a {word}") is none
   expect parse("VERDICT S1 {word}") is none
+  expect parse("RETEST S1 {word} ann") is none
 }
 
 expect parse("RESULT S1 disk pass a") is none

@@ -25,6 +25,8 @@ spec fn is_request(words: [List<u8>]) -> Bool {
       and is_name(words[2])
       and (words[3] == "PASS" or words[3] == "FAIL")
       and is_name(words[4])
+  } else if verb == "RETEST" {
+    words.size == 4 and is_name(words[1]) and is_burn_in_number(words[2]) and is_name(words[3])
   } else if verb == "VERDICT" {
     ends_with_optional_number(words, 2) and is_name(words[1])
   } else {
@@ -57,6 +59,11 @@ spec fn spells_request(words: [List<u8>], request: Request) -> Bool {
       and outcome == (if report.outcome is :passed { "PASS" } else { "FAIL" })
       and report.node == node
       and spells_optional_number(words, 5, report.burn_in_number, if_absent: 1)
+    :retest(retest) => words is [verb, serial, digits, technician]
+      and verb == "RETEST"
+      and is_in_capitals(retest.burn_in.serial, serial)
+      and digits.parse_digits(10) == retest.burn_in.number
+      and retest.technician == technician
     :query(:verdict(burn_in)) => words is [verb, serial, ..]
       and verb == "VERDICT"
       and is_in_capitals(burn_in.serial, serial)
@@ -70,6 +77,7 @@ spec fn spells_request(words: [List<u8>], request: Request) -> Bool {
 spec fn server_in(request: Request?) -> Serial? {
   match request {
     some(:report(report)) => report.serial
+    some(:retest(retest)) => retest.burn_in.serial
     some(:query(:verdict(burn_in))) => burn_in.serial
     some(:query(:rework(_))) | none => none
   }
@@ -99,6 +107,7 @@ spec fn reply_bytes(reply: Reply) -> [u8] {
   match reply {
     :saved(number) => "OK " + signed_decimal(number) + "\n"
     :unopened => "ERR unopened\n"
+    :opened(number, technician) => "OPENED " + signed_decimal(number) + " " + technician + "\n"
     :refused(current) => "REFUSED " + signed_decimal(current) + "\n"
     :verdict(:failed(citation)) => citation_line("FAILED", citation)
     :verdict(:passed(citation)) => citation_line("PASSED", citation)

@@ -1,9 +1,10 @@
-// What a test node reports, and how a verdict refers to it.
+// What a test node reports or a technician asks for, and how a verdict refers to it.
 import bytes { Bytes }
 
 pub const max_name_size = 64
 
-// The name of a node or a test. It has no spaces or control characters, so it's one word of a line.
+// The name of a node, a test or a technician. It has no spaces or control characters, so it's one
+// word of a line.
 pub type Name = Text
   where 1 <= it.size <= max_name_size and it.bytes.all(byte => '!' <= byte <= '~')
 
@@ -35,6 +36,9 @@ pub data Report {
 pub Report is Bytes
 
 pub fn Report.burn_in(self) -> BurnIn { BurnIn { serial: @serial, number: @burn_in_number } }
+
+// A technician's request to open a burn-in.
+pub data Retest { burn_in: BurnIn, technician: Name }
 
 // A result as it's cited. Results are numbered from 1, in the order in which they're received.
 pub data Citation { number: Int, test_name: Name, node: Name }

@@ -1,6 +1,7 @@
 // A server's numbered burn-ins, through the real main.
-import server/scenarios { kill, start, write_bytes }
-import ./scenes { send, with_server }
+import tasks
+import server/scenarios { kill, power_loss, send_sigterm, set_disk_fault, start, wait, write_bytes }
+import ./scenes { Stop, restart, send, with_server }
 
 with scenarios
 
@@ -31,5 +32,72 @@ test "a result for a burn-in that isn't open closes its connection, and nothing 
 
     expect send("b", "VERDICT S1\nREWORK\nRESULT S2 disk PASS b\n")
       == "PENDING memory disk\nEND 0\nOK {earlier_count + 1}\n"
+  })
+}
+
+test "a burn-in opens only after the one before it has failed, and starts with no results" {
+  with_server(() => {
+    expect send("a", "RETEST S1 2 ann\n") == "REFUSED 1\n"
+    expect send("a", "RESULT S1 disk PASS a\nRESULT S1 memory PASS a\n") == "OK 1\nOK 2\n"
+    expect send("a", "RETEST S1 2 ann\n") == "REFUSED 1\n"
+    expect write_bytes("early", "RESULT S1 disk PASS a 2\n", 1s).bytes() == "ERR unopened\n"
+
+    expect send("a", "RESULT S1 fan FAIL a\nRETEST S1 2 FAIL\n") == "OK 3\nOPENED 2 FAIL\n"
+    expect send("a", "VERDICT S1 2\nVERDICT S1\n") == "PENDING memory disk\nFAILED 3 fan a\n"
+    expect send("a", "VERDICT S2 2\nREWORK\n") == "REFUSED 1\nS1\nEND 1\n"
+  })
+}
+
+test "a server can have 999 burn-ins, and each keeps its verdict and its technician" {
+  stop = each(Stop.all)
+  with_server(() => {
+    var lines = "", replies = "", questions = "", answers = ""
+    for number in 2..=999 {
+      lines.add("RESULT S1 disk FAIL a {number - 1}\nRETEST S1 {number} t{number}\n")
+      replies.add("OK {number - 1}\nOPENED {number} t{number}\n")
+      questions.add("VERDICT S1 {number - 1}\nRETEST S1 {number} late\n")
+      answers.add("FAILED {number - 1} disk a\nOPENED {number} t{number}\n")
+    }
+
+    expect send("a", lines) == replies
+    expect send("a", "RESULT S1 disk FAIL a 999\nRETEST S1 1000 ann\n") == "OK 999\nERR bad\n"
+
+    restart(stop)
+    expect send("b", questions) == answers
+    expect send("b", "VERDICT S1 999\nREWORK\n") == "FAILED 999 disk a\nS1\nEND 1\n"
+  })
+}
+
+test "an opening that can't be saved isn't acknowledged, and can be sent again" {
+  with_server(() => {
+    expect send("a", "RESULT S1 disk FAIL a\n") == "OK 1\n"
+    set_disk_fault(:full)
+    reply = write_bytes("ann", "RETEST S1 2 ann\n", 1m)
+    expect reply.bytes() == "ERR down\n" and reply.is_closed()
+    expect send("bob", "VERDICT S1 2\n") == "REFUSED 1\n"
+
+    set_disk_fault(:ok)
+    wait(10s)
+    expect send("bob", "RETEST S1 2 bob\n") == "OPENED 2 bob\n"
+  })
+}
+
+test "whatever fails, an opening that was acknowledged or seen is never lost" {
+  with_server(() => {
+    expect send("a", "RESULT S1 disk FAIL a\n") == "OK 1\n"
+    (acknowledgment, seen) = simulate(() => {
+      replies =
+        tasks.all(() => send("ann", "RETEST S1 2 ann\n"), () => send("desk", "VERDICT S1 2\n"))
+      send_sigterm()  // This takes a snapshot, which can fail too.
+      start([])
+      replies
+    })
+
+    power_loss()
+    start([])
+
+    reply = send("bob", "RETEST S1 2 bob\n")
+    was_told = acknowledgment.starts_with("OPENED") or seen.starts_with("PENDING")
+    expect reply == "OPENED 2 ann\n" or (reply == "OPENED 2 bob\n" and not was_told)
   })
 }

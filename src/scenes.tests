@@ -1,6 +1,6 @@
 // What the tests of the running server share. They run the real main on a simulated network, disk
 // and clock.
-import server/scenarios { write_bytes }
+import server/scenarios { kill, power_loss, send_sigterm, start, write_bytes }
 import ./main
 
 // The command line for a collector that requires these tests, such as "memory,disk".
@@ -16,4 +16,17 @@ pub fn with_server(scenario: fn()) {
 // Sends text on the named connection, which stays open, and returns what comes back.
 pub fn send(connection: Str, text: Str) -> Text {
   write_bytes(connection, text, 10s).bytes().utf8_lossy()
+}
+
+// A clean stop leaves the results in a snapshot, and the other two leave them in the log.
+pub type Stop = clean | killed | power_failure
+
+pub fn restart(stop: Stop, tests: Str = "memory,disk") {
+  match stop {
+    :clean => send_sigterm()
+    :killed => kill()
+    :power_failure => power_loss()
+  }
+
+  start(arguments(tests))
 }

@@ -7,6 +7,7 @@ pub type Row =
   | result_count(Int)
   | first_failure(serial: Serial, citation: Citation)
   | first_pass(serial: Serial, test_name: Name, citation: Citation)
+  | openers(serial: Serial, names: Openers)
   | later_failure(burn_in: BurnIn, citation: Citation)
   | later_pass(burn_in: BurnIn, test_name: Name, citation: Citation)
 
@@ -34,6 +35,7 @@ fn pass_row(burn_in: BurnIn, test_name: Name, citation: Citation) -> Row {
 pub Book is InRows {
   fn each_row(self, save: fn(take Row)) {
     save(:result_count(@result_count))
+    for serial, names in @openers { save(:openers(serial, names)) }
     for burn_in, citation in @first_failures { save(failure_row(burn_in, citation)) }
     for (burn_in, test_name), citation in @first_passes {
       save(pass_row(burn_in, test_name, citation))
@@ -46,6 +48,7 @@ pub Book is InRows {
       :first_failure(serial, citation) => @add_failure(BurnIn { serial, number: 1 }, citation)
       :first_pass(serial, test_name, citation) =>
         @first_passes[(BurnIn { serial, number: 1 }, test_name)] = citation
+      :openers(serial, names) => @openers[serial] = names
       :later_failure(burn_in, citation) => @add_failure(burn_in, citation)
       :later_pass(burn_in, test_name, citation) => @first_passes[(burn_in, test_name)] = citation
     }
@@ -67,12 +70,17 @@ pub Book is InRows {
 
 // Whether this is what the first `count` rows of `book` hold.
 spec fn Book.holds_first_rows(self, book: Book, count: Int) -> Bool {
+  openers = book.openers.entry_list()
   failures = book.first_failures.entry_list()
   passes = book.first_passes.entry_list()
-  0 <= count <= 1 + failures.size + passes.size
+  failures_start = 1 + openers.size
+  passes_start = failures_start + failures.size
+  0 <= count <= passes_start + passes.size
     and (count == 0 or @result_count == book.result_count)
-    and @first_failures.entry_list() == failures[..min(max(count - 1, 0), failures.size)]
-    and @first_passes.entry_list() == passes[..max(count - 1 - failures.size, 0)]
+    and @openers.entry_list() == openers[..min(max(count - 1, 0), openers.size)]
+    and @first_failures.entry_list()
+      == failures[..min(max(count - failures_start, 0), failures.size)]
+    and @first_passes.entry_list() == passes[..max(count - passes_start, 0)]
 }
 
 // Saves a Book and loads it, as the engine does. Nothing calls this, but a claim can't edit a Book.

@@ -1,10 +1,46 @@
-// States SPEC.md's rules for every history, which is a list of results in the order received.
+// States the rules for every history, which is the results and openings that have counted.
 part of verdicts
 
-// ## SPEC.md's terms
+// ## What counts
 
-// Unlike a List in code, this can be of any size.
-pub spec data History { results: List<Report> }
+// Each list is in the order received. Unlike a List in code, it can be of any size.
+pub spec data History { results: List<Report>, openings: List<Retest> }
+
+pub spec fn no_history() -> History { History { results: [], openings: [] } }
+
+spec fn openers_of(openings: [Retest], serial: Serial) -> [Name] {
+  openings.filter(opening => opening.burn_in.serial == serial).map(opening => opening.technician)
+}
+
+// Burn-in 1 is always open, and each opening adds the next.
+pub spec fn History.current_number(self, serial: Serial) -> Int {
+  1 + openers_of(@openings, serial).size
+}
+
+pub spec fn History.is_open(self, burn_in: BurnIn) -> Bool {
+  burn_in.number <= @current_number(burn_in.serial)
+}
+
+pub spec fn History.opener(self, burn_in: BurnIn) -> Name? {
+  @openings.first_where(opening => opening.burn_in == burn_in)?.technician
+}
+
+// A result counts only if its burn-in is open when it's received.
+pub spec fn History.after_report(self, report: Report) -> History {
+  if not @is_open(report.burn_in()) { return self }
+  History { ..self, results: @results + [report] }
+}
+
+// A burn-in opens only if the one before it is current and has failed.
+pub spec fn History.after_retest(self, retest: Retest) -> History {
+  serial = retest.burn_in.serial
+  if retest.burn_in.number - 1 != @current_number(serial) { return self }
+  previous = BurnIn { serial, number: retest.burn_in.number - 1 }
+  if not has_failed(@results, @results.size, previous) { return self }
+  History { ..self, openings: @openings + [retest] }
+}
+
+// ## SPEC.md's terms
 
 spec fn is_for(report: Report, burn_in: BurnIn) -> Bool {
   report.serial == burn_in.serial and report.burn_in_number == burn_in.number
@@ -116,8 +152,28 @@ pub proof fn rework_list_has_each_failed_server_once(book: Book, serial: Serial,
 
 // ## How a Book relates to its history
 
+pub spec fn Book.summarizes(self, history: History) -> Bool {
+  @holds_firsts(history.results) and @holds_openings(history.openings) and history.is_possible()
+}
+
+// Whether each result is for an open burn-in, and each opening followed a failure of the one
+// before.
+spec fn History.is_possible(self) -> Bool {
+  (every report in @results { @is_open(report.burn_in()) }) and every burn_in: BurnIn {
+    if burn_in.number < @current_number(burn_in.serial) {
+      has_failed(@results, @results.size, burn_in)
+    }
+  }
+}
+
+spec fn Book.holds_openings(self, openings: [Retest]) -> Bool {
+  every serial: Serial {
+    (@openers.get(serial) else []) == openers_of(openings, serial)
+  }
+}
+
 // Whether the Book holds just the firsts among these results.
-pub spec fn Book.summarizes(self, history: [Report]) -> Bool {
+spec fn Book.holds_firsts(self, history: [Report]) -> Bool {
   @result_count == history.size
     and @rework_list() == failed_in_order(history)
     and (every burn_in, citation in @first_failures {

@@ -1,9 +1,10 @@
-// The results that can decide a verdict. Nothing here waits, and no other module can change them.
+// The open burn-ins, and the results that can decide their verdicts. Nothing here waits, and no
+// other module can change them.
 part snapshots, verdict_proofs
 
 import bytes { Bytes }
 import server/state_machine { InRows }
-import ./results { BurnIn, BurnInNumber, Citation, Name, Outcome, Report, Serial }
+import ./results { BurnIn, BurnInNumber, Citation, Name, Outcome, Report, Retest, Serial }
 
 const page_size = 1_000
 
@@ -19,12 +20,16 @@ pub data Page { serials: List<Serial>, end: Size, has_more: Bool }
 // another copy of the serial number would.
 type FailureIndex = Size
 
+// Who opened each of a server's burn-ins, from the second on.
+pub type Openers = List<Name> where it.size < 999
+
 // Only firsts are kept, so a repeated result changes nothing and takes no room. Verdicts aren't
 // stored, so they always follow the Plan that's in force.
 pub type Book {
   result_count: Int = 0,
   first_failures: Map<BurnIn, Citation> = Map(),
   first_passes: Map<(BurnIn, Name), Citation> = Map(),
+  openers: Map<Serial, Openers> = Map(),
   // The failures of burn-in 1. Every server that ever failed has just one of those.
   rework: List<FailureIndex> = [],
 }
@@ -32,12 +37,18 @@ pub type Book {
     .filter(index => @first_failures.entry_list()[index].key.number == 1)
 
 pub fn Book.new() -> Book {
-  claim result.summarizes([])
+  claim result.summarizes(no_history())
 
   Book {}
 }
 
-pub fn Book.current_number(self, _serial: Serial) -> BurnInNumber { 1 }
+pub fn Book.current_number(self, serial: Serial) -> BurnInNumber {
+  claim every history: History {
+    if @summarizes(history) { result == history.current_number(serial) }
+  }
+
+  if @openers.get(serial) is some(names) { 1 + names.size } else { 1 }
+}
 
 pub fn Book.is_open(self, burn_in: BurnIn) -> Bool {
   burn_in.number <= @current_number(burn_in.serial)
@@ -48,8 +59,8 @@ pub fn Book.record(edit self, report: Report) -> Int {
   proved require @is_open(report.burn_in())
   claim result == @result_count == old @result_count + 1
   claim every history: History {
-    if (old self).summarizes(history.results) {
-      @summarizes(history.results + [report]) and result == history.results.size + 1
+    if (old self).summarizes(history) {
+      @summarizes(history.after_report(report)) and result == history.results.size + 1
     }
   }
 
@@ -82,10 +93,39 @@ fn Book.add_failure(edit self, take burn_in: BurnIn, take citation: Citation) {
   @first_failures[burn_in] = citation
 }
 
+// Opens the burn-in if the one before it is current and has failed, and otherwise does nothing.
+pub fn Book.retest(edit self, retest: Retest) {
+  claim every history: History {
+    if (old self).summarizes(history) { @summarizes(history.after_retest(retest)) }
+  }
+
+  // No failure is cleared, and no server leaves the rework list.
+  claim every burn_in: BurnIn {
+    every plan: Plan { @verdict(burn_in, plan) == (old self).verdict(burn_in, plan) }
+  }
+
+  claim @rework_list() == (old self).rework_list()
+
+  serial = retest.burn_in.serial
+  current = BurnIn { serial, number: @current_number(serial) }
+  if retest.burn_in.number != current.number + 1 or not @first_failures.has(current) { return }
+
+  @openers.get_or_insert(serial, []).push(retest.technician)
+}
+
+// The technician who opened a burn-in. It's none for burn-in 1, and for one that isn't open.
+pub fn Book.opener(self, burn_in: BurnIn) -> Name? {
+  claim every history: History {
+    if @summarizes(history) { result == history.opener(burn_in) }
+  }
+
+  (try @openers.get(burn_in.serial)).get(burn_in.number - 2)
+}
+
 pub fn Book.verdict(self, burn_in: BurnIn, plan: Plan) -> Verdict {
   claim never panics
   claim every history: History {
-    if @summarizes(history.results) { is_right_verdict(result, history.results, burn_in, plan) }
+    if @summarizes(history) { is_right_verdict(result, history.results, burn_in, plan) }
   }
 
   if @first_failures.get(burn_in) is some(failure) { return :failed(failure) }
@@ -106,7 +146,7 @@ pub fn Book.rework_page(self, skip: Size) -> Page {
   claim result.has_more == (result.end < all.size)
   claim if result.has_more { result.serials.size == page_size }
   claim every history: History {
-    if @summarizes(history.results) { is_right_page(result, history.results, skip) }
+    if @summarizes(history) { is_right_page(result, history.results, skip) }
   }
 
   total = @rework.size
