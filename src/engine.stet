@@ -5,13 +5,13 @@ part engine_proofs
 import bytes { Bytes }
 import error
 import server/state_machine
-import ./results { BurnIn, BurnInNumber, Name, Report, Retest }
+import ./results { BurnIn, BurnInNumber, Name, Report, Retest, Serial }
 import ./verdicts { Book, History, Page, Plan, Verdict }
 
 // The engine wants a type for refusals, but a Batch is never refused as a whole.
 pub data Refusal {}
 
-pub type Query = verdict(BurnIn) | rework(skip: Size)
+pub type Query = verdict(BurnIn) | status(Serial) | rework(skip: Size)
 pub type Request = report(Report) | retest(Retest) | query(Query)
 
 pub type Reply =
@@ -21,6 +21,7 @@ pub type Reply =
   | opened(number: BurnInNumber, technician: Name)
   | refused(current: BurnInNumber)
   | verdict(Verdict)
+  | status(current: BurnInNumber, verdict: Verdict)
   | rework(Page)
 
 // Requests that one client sent together. They're one command, so that all are saved or none is.
@@ -56,6 +57,10 @@ fn answer(book: Book, plan: Plan, query: Query) -> Reply {
   match query {
     :verdict(burn_in) if book.is_open(burn_in) => :verdict(book.verdict(burn_in, plan))
     :verdict(burn_in) => :refused(book.current_number(burn_in.serial))
+    :status(serial) => {
+      current = book.current_burn_in(serial)
+      :status(current.number, book.verdict(current, plan))
+    }
     :rework(skip) => :rework(book.rework_page(skip))
   }
 }

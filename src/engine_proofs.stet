@@ -21,6 +21,9 @@ spec fn is_right_answer(reply: Reply, query: Query, history: History, plan: Plan
     :verdict(burn_in) if history.is_open(burn_in) => reply is :verdict(verdict)
       and verdicts.is_right_verdict(verdict, history.results, burn_in, plan)
     :verdict(burn_in) => is_refusal(reply, burn_in, history)
+    :status(serial) => reply is :status(number, verdict)
+      and number == history.current_number(serial)
+      and verdicts.is_right_verdict(verdict, history.results, BurnIn { serial, number }, plan)
     :rework(skip) => reply is :rework(page) and verdicts.is_right_page(page, history.results, skip)
   }
 }

@@ -37,6 +37,7 @@ pub fn parse(line: [u8]) -> Request? {
     ["VERDICT", serial] => :query(:verdict(try parse_burn_in(serial, 1)))
     ["VERDICT", serial, number] =>
       :query(:verdict(try parse_burn_in(serial, try parse_burn_in_number(number))))
+    ["STATUS", serial] => :query(:status(try parse_serial(serial)))
     ["REWORK"] => :query(:rework(0))
     ["REWORK", skip] => :query(:rework(try Size.of(try skip.parse_digits(10))))
     else => none
@@ -86,6 +87,7 @@ pub fn format(reply: Reply) -> Text {
     :opened(number, technician) => "OPENED {number} {technician}\n"
     :refused(current) => "REFUSED {current}\n"
     :verdict(verdict) => format_verdict(verdict)
+    :status(current, verdict) => "BURNIN {current} {format_verdict(verdict)}"
     :rework(page) => format_page(page)
   }
 }

@@ -31,6 +31,8 @@ test "any other burn-in number makes a bad line" {
 
 expect parse("RESULT S1 disk pass a") is none
 expect parse("RESULT S1 disk PASS a extra") is none
+expect parse("STATUS") is none
+expect parse("STATUS S1 1") is none
 expect parse("REWORK -1") is none
 expect parse("REWORK 99999999999999999999") is none
 

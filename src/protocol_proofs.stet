@@ -29,6 +29,8 @@ spec fn is_request(words: [List<u8>]) -> Bool {
     words.size == 4 and is_name(words[1]) and is_burn_in_number(words[2]) and is_name(words[3])
   } else if verb == "VERDICT" {
     ends_with_optional_number(words, 2) and is_name(words[1])
+  } else if verb == "STATUS" {
+    words.size == 2 and is_name(words[1])
   } else {
     verb == "REWORK"
       and (words.size == 1
@@ -68,6 +70,8 @@ spec fn spells_request(words: [List<u8>], request: Request) -> Bool {
       and verb == "VERDICT"
       and is_in_capitals(burn_in.serial, serial)
       and spells_optional_number(words, 2, burn_in.number, if_absent: 1)
+    :query(:status(serial)) =>
+      words is [verb, word] and verb == "STATUS" and is_in_capitals(serial, word)
     :query(:rework(skip)) => words is [verb, ..]
       and verb == "REWORK"
       and spells_optional_number(words, 1, skip, if_absent: 0)
@@ -79,6 +83,7 @@ spec fn server_in(request: Request?) -> Serial? {
     some(:report(report)) => report.serial
     some(:retest(retest)) => retest.burn_in.serial
     some(:query(:verdict(burn_in))) => burn_in.serial
+    some(:query(:status(serial))) => serial
     some(:query(:rework(_))) | none => none
   }
 }
@@ -103,15 +108,22 @@ spec fn citation_line(verdict_word: [u8], citation: Citation) -> [u8] {
     + "\n"
 }
 
+spec fn verdict_line(verdict: Verdict) -> [u8] {
+  match verdict {
+    :failed(citation) => citation_line("FAILED", citation)
+    :passed(citation) => citation_line("PASSED", citation)
+    :pending(missing) => "PENDING " + missing.join(" ") + "\n"
+  }
+}
+
 spec fn reply_bytes(reply: Reply) -> [u8] {
   match reply {
     :saved(number) => "OK " + signed_decimal(number) + "\n"
     :unopened => "ERR unopened\n"
     :opened(number, technician) => "OPENED " + signed_decimal(number) + " " + technician + "\n"
     :refused(current) => "REFUSED " + signed_decimal(current) + "\n"
-    :verdict(:failed(citation)) => citation_line("FAILED", citation)
-    :verdict(:passed(citation)) => citation_line("PASSED", citation)
-    :verdict(:pending(missing)) => "PENDING " + missing.join(" ") + "\n"
+    :verdict(verdict) => verdict_line(verdict)
+    :status(current, verdict) => "BURNIN " + signed_decimal(current) + " " + verdict_line(verdict)
     :rework(page) => page.serials.flat_map(serial => serial.bytes + "\n")
       + (if page.has_more { "MORE " } else { "END " })
       + signed_decimal(page.end)

@@ -48,6 +48,24 @@ test "a burn-in opens only after the one before it has failed, and starts with n
   })
 }
 
+test "STATUS gives the current burn-in's verdict, which an earlier one's results don't touch" {
+  with_server(() => {
+    expect send("desk", "STATUS s1\n") == "BURNIN 1 PENDING memory disk\n"
+    expect send("a", "RESULT S1 disk FAIL a\n") == "OK 1\n"
+    expect send("desk", "STATUS s1\n") == "BURNIN 1 FAILED 1 disk a\n"
+
+    expect send("a", "RETEST S1 2 ann\nRESULT S1 disk PASS a\n") == "OPENED 2 ann\nOK 2\n"
+    expect send("desk", "STATUS s1\n") == "BURNIN 2 PENDING memory disk\n"
+
+    expect send("b", "RESULT S1 disk PASS b 2\nRESULT S1 memory PASS b 2\n") == "OK 3\nOK 4\n"
+    expect send("a", "RESULT S1 memory FAIL a\n") == "OK 5\n"
+    expect send("desk", "STATUS s1\n") == "BURNIN 2 PASSED 4 memory b\n"
+
+    restart(each(Stop.all), "memory,disk,fan")
+    expect send("after", "STATUS s1\n") == "BURNIN 2 PENDING fan\n"
+  })
+}
+
 test "a server can have 999 burn-ins, and each keeps its verdict and its technician" {
   stop = each(Stop.all)
   with_server(() => {
@@ -75,6 +93,7 @@ test "an opening that can't be saved isn't acknowledged, and can be sent again" 
     reply = write_bytes("ann", "RETEST S1 2 ann\n", 1m)
     expect reply.bytes() == "ERR down\n" and reply.is_closed()
     expect send("bob", "VERDICT S1 2\n") == "REFUSED 1\n"
+    expect send("bob", "STATUS S1\n") == "BURNIN 1 FAILED 1 disk a\n"
 
     set_disk_fault(:ok)
     wait(10s)

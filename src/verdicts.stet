@@ -50,6 +50,10 @@ pub fn Book.current_number(self, serial: Serial) -> BurnInNumber {
   if @openers.get(serial) is some(names) { 1 + names.size } else { 1 }
 }
 
+pub fn Book.current_burn_in(self, serial: Serial) -> BurnIn {
+  BurnIn { serial, number: @current_number(serial) }
+}
+
 pub fn Book.is_open(self, burn_in: BurnIn) -> Bool {
   burn_in.number <= @current_number(burn_in.serial)
 }
@@ -106,11 +110,10 @@ pub fn Book.retest(edit self, retest: Retest) {
 
   claim @rework_list() == (old self).rework_list()
 
-  serial = retest.burn_in.serial
-  current = BurnIn { serial, number: @current_number(serial) }
+  current = @current_burn_in(retest.burn_in.serial)
   if retest.burn_in.number != current.number + 1 or not @first_failures.has(current) { return }
 
-  @openers.get_or_insert(serial, []).push(retest.technician)
+  @openers.get_or_insert(current.serial, []).push(retest.technician)
 }
 
 // The technician who opened a burn-in. It's none for burn-in 1, and for one that isn't open.
