@@ -52,7 +52,9 @@ fn Client.read_requests(edit self, edit requests: List<Request>) -> TurnEnd {
 
     request = protocol.parse(@lines.line()) else return :bad_line
     requests.push(request)
-    if request is :query(:rework(_)) { break }  // A page is large, so a turn has one at most.
+
+    // A page is large, so a turn has one at most.
+    if request is :query(:rework(_) | :queue(_)) { break }
   }
 
   :used_up

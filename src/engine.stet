@@ -6,12 +6,12 @@ import bytes { Bytes }
 import error
 import server/state_machine
 import ./results { BurnIn, BurnInNumber, Name, Report, Retest, Serial }
-import ./verdicts { Book, History, Page, Plan, Verdict }
+import ./verdicts { Book, History, Page, Plan, QueuePage, Verdict }
 
 // The engine wants a type for refusals, but a Batch is never refused as a whole.
 pub data Refusal {}
 
-pub type Query = verdict(BurnIn) | status(Serial) | rework(skip: Size)
+pub type Query = verdict(BurnIn) | status(Serial) | rework(skip: Size) | queue(after: Size)
 pub type Request = report(Report) | retest(Retest) | query(Query)
 
 pub type Reply =
@@ -23,6 +23,7 @@ pub type Reply =
   | verdict(Verdict)
   | status(current: BurnInNumber, verdict: Verdict)
   | rework(Page)
+  | queue(QueuePage)
 
 // Requests that one client sent together. They're one command, so that all are saved or none is.
 // When the disk falters, the engine may refuse a command and accept the next. If each result were a
@@ -62,6 +63,7 @@ fn answer(book: Book, plan: Plan, query: Query) -> Reply {
       :status(current.number, book.verdict(current, plan))
     }
     :rework(skip) => :rework(book.rework_page(skip))
+    :queue(after) => :queue(book.queue_page(after))
   }
 }
 

@@ -102,12 +102,13 @@ test "nodes that reconnect together don't each wait a round longer than the last
 }
 
 test "a client that stops reading holds up nobody else, and loses no reply" {
+  request = each("REWORK\n", "QUEUE\n")
   with_server(() => {
     serials = List.filled_by(200, i => i.zero_pad(64))
     _ = send("a", serials.map(serial => "RESULT {serial} disk FAIL a\n").join(""))
 
     slow = net.connect("127.0.0.1", 8090)
-    slow.add("REWORK\n".repeat(40))
+    slow.add(request.repeat(40))
     slow.add("RESULT S1 disk PASS slow\n")
     Net.shutdown(slow)
     wait(5s)
@@ -117,7 +118,9 @@ test "a client that stops reading holds up nobody else, and loses no reply" {
 
     var received = List<u8>()
     while slow.next() is some(chunk) { received.extend(chunk) }
-    expect received.utf8_lossy() == "{serials.join("\n")}\nEND 200\n".repeat(40) + "OK 202\n"
+    dues = List.filled_by(200, i => "DUE {serials[i]} 1 {i + 1} disk a")
+    lines = if request == "QUEUE\n" { dues } else { serials }
+    expect received.utf8_lossy() == "{lines.join("\n")}\nEND 200\n".repeat(40) + "OK 202\n"
   })
 }
 

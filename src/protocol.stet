@@ -3,7 +3,7 @@ part protocol_proofs
 
 import ./engine { Reply, Request }
 import ./results { BurnIn, BurnInNumber, Citation, Name, Outcome, Report, Retest, Serial }
-import ./verdicts { Page, Verdict }
+import ./verdicts { Page, QueuePage, Verdict }
 
 pub const max_line_size = 1_024
 
@@ -39,7 +39,9 @@ pub fn parse(line: [u8]) -> Request? {
       :query(:verdict(try parse_burn_in(serial, try parse_burn_in_number(number))))
     ["STATUS", serial] => :query(:status(try parse_serial(serial)))
     ["REWORK"] => :query(:rework(0))
-    ["REWORK", skip] => :query(:rework(try Size.of(try skip.parse_digits(10))))
+    ["REWORK", skip] => :query(:rework(try parse_size(skip)))
+    ["QUEUE"] => :query(:queue(0))
+    ["QUEUE", after] => :query(:queue(try parse_size(after)))
     else => none
   }
 }
@@ -68,6 +70,8 @@ fn parse_serial(word: Str) -> Serial? { Serial.of(word.upper_ascii()) }
 
 fn parse_burn_in_number(word: Str) -> BurnInNumber? { BurnInNumber.of(try word.parse_digits(10)) }
 
+fn parse_size(word: Str) -> Size? { Size.of(try word.parse_digits(10)) }
+
 table parse_outcome(word: Str) -> Outcome? {
   "PASS" => :passed
   "FAIL" => :failed
@@ -89,6 +93,7 @@ pub fn format(reply: Reply) -> Text {
     :verdict(verdict) => format_verdict(verdict)
     :status(current, verdict) => "BURNIN {current} {format_verdict(verdict)}"
     :rework(page) => format_page(page)
+    :queue(page) => format_queue_page(page)
   }
 }
 
@@ -108,6 +113,20 @@ fn format_citation(citation: Citation) -> Text {
 fn format_page(page: Page) -> Text {
   var output = ""
   for serial in page.serials { output.add("{serial}\n") }
-  output.add("{if page.has_more { "MORE" } else { "END" }} {page.end}\n")
+  output.add(format_page_end(page.has_more, page.end))
   output
+}
+
+fn format_queue_page(page: QueuePage) -> Text {
+  var output = ""
+  for due in page.dues {
+    output.add("DUE {due.burn_in.serial} {due.burn_in.number} {format_citation(due.failure)}\n")
+  }
+
+  output.add(format_page_end(page.has_more, page.end))
+  output
+}
+
+fn format_page_end(has_more: Bool, end: Int) -> Text {
+  "{if has_more { "MORE" } else { "END" }} {end}\n"
 }

@@ -33,6 +33,9 @@ expect parse("RESULT S1 disk pass a") is none
 expect parse("RESULT S1 disk PASS a extra") is none
 expect parse("STATUS") is none
 expect parse("STATUS S1 1") is none
+expect parse("QUEUE -1") is none
+expect parse("QUEUE 1 2") is none
+expect parse("QUEUE 99999999999999999999") is none
 expect parse("REWORK -1") is none
 expect parse("REWORK 99999999999999999999") is none
 

@@ -32,7 +32,7 @@ spec fn is_request(words: [List<u8>]) -> Bool {
   } else if verb == "STATUS" {
     words.size == 2 and is_name(words[1])
   } else {
-    verb == "REWORK"
+    (verb == "REWORK" or verb == "QUEUE")
       and (words.size == 1
         or (words.size == 2 and words[1].parse_digits(10) is some(skip) and skip <= Size.largest()))
   }
@@ -75,6 +75,9 @@ spec fn spells_request(words: [List<u8>], request: Request) -> Bool {
     :query(:rework(skip)) => words is [verb, ..]
       and verb == "REWORK"
       and spells_optional_number(words, 1, skip, if_absent: 0)
+    :query(:queue(after)) => words is [verb, ..]
+      and verb == "QUEUE"
+      and spells_optional_number(words, 1, after, if_absent: 0)
   }
 }
 
@@ -84,7 +87,7 @@ spec fn server_in(request: Request?) -> Serial? {
     some(:retest(retest)) => retest.burn_in.serial
     some(:query(:verdict(burn_in))) => burn_in.serial
     some(:query(:status(serial))) => serial
-    some(:query(:rework(_))) | none => none
+    some(:query(:rework(_) | :queue(_))) | none => none
   }
 }
 
@@ -97,8 +100,8 @@ pub proof fn serial_in_any_case_names_one_server(line: [u8], other_line: [u8]) {
 
 // ## Replies
 
-spec fn citation_line(verdict_word: [u8], citation: Citation) -> [u8] {
-  verdict_word
+spec fn citation_line(start: [u8], citation: Citation) -> [u8] {
+  start
     + " "
     + signed_decimal(citation.number)
     + " "
@@ -116,6 +119,10 @@ spec fn verdict_line(verdict: Verdict) -> [u8] {
   }
 }
 
+spec fn page_end_line(has_more: Bool, end: Int) -> [u8] {
+  (if has_more { "MORE " } else { "END " }) + signed_decimal(end) + "\n"
+}
+
 spec fn reply_bytes(reply: Reply) -> [u8] {
   match reply {
     :saved(number) => "OK " + signed_decimal(number) + "\n"
@@ -124,9 +131,13 @@ spec fn reply_bytes(reply: Reply) -> [u8] {
     :refused(current) => "REFUSED " + signed_decimal(current) + "\n"
     :verdict(verdict) => verdict_line(verdict)
     :status(current, verdict) => "BURNIN " + signed_decimal(current) + " " + verdict_line(verdict)
-    :rework(page) => page.serials.flat_map(serial => serial.bytes + "\n")
-      + (if page.has_more { "MORE " } else { "END " })
-      + signed_decimal(page.end)
-      + "\n"
+    :rework(page) =>
+      page.serials.flat_map(serial => serial.bytes + "\n") + page_end_line(page.has_more, page.end)
+    :queue(page) => page.dues.flat_map(due => {
+      citation_line(
+        "DUE " + due.burn_in.serial + " " + signed_decimal(due.burn_in.number),
+        due.failure,
+      )
+    }) + page_end_line(page.has_more, page.end)
   }
 }

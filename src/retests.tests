@@ -83,6 +83,7 @@ test "a server can have 999 burn-ins, and each keeps its verdict and its technic
     restart(stop)
     expect send("b", questions) == answers
     expect send("b", "VERDICT S1 999\nREWORK\n") == "FAILED 999 disk a\nS1\nEND 1\n"
+    expect send("b", "QUEUE\n") == "DUE S1 999 999 disk a\nEND 999\n"
   })
 }
 
@@ -94,6 +95,7 @@ test "an opening that can't be saved isn't acknowledged, and can be sent again" 
     expect reply.bytes() == "ERR down\n" and reply.is_closed()
     expect send("bob", "VERDICT S1 2\n") == "REFUSED 1\n"
     expect send("bob", "STATUS S1\n") == "BURNIN 1 FAILED 1 disk a\n"
+    expect send("bob", "QUEUE\n") == "DUE S1 1 1 disk a\nEND 1\n"
 
     set_disk_fault(:ok)
     wait(10s)
@@ -118,5 +120,36 @@ test "whatever fails, an opening that was acknowledged or seen is never lost" {
     reply = send("bob", "RETEST S1 2 bob\n")
     was_told = acknowledgment.starts_with("OPENED") or seen.starts_with("PENDING")
     expect reply == "OPENED 2 ann\n" or (reply == "OPENED 2 bob\n" and not was_told)
+  })
+}
+
+test "a server leaves the queue when it's retested, and joins at the end if it fails again" {
+  stop = each(Stop.all)
+  with_server(() => {
+    expect send("a", "QUEUE\nRESULT S1 disk FAIL a\nRESULT S2 fan FAIL a\n")
+      == "END 0\nOK 1\nOK 2\n"
+    expect send("a", "RETEST S1 2 ann\nRESULT S1 memory FAIL a\n") == "OPENED 2 ann\nOK 3\n"
+    restart(stop)
+    expect send("b", "QUEUE\n") == "DUE S2 1 2 fan a\nEND 2\n"
+
+    expect send("b", "RESULT S1 fan FAIL b 2\nRESULT S2 disk FAIL b\n") == "OK 4\nOK 5\n"
+    restart(stop)
+    expect send("c", "QUEUE\n") == "DUE S2 1 2 fan a\nDUE S1 2 4 fan b\nEND 4\n"
+    expect send("c", "QUEUE 2\nQUEUE 4\n") == "DUE S1 2 4 fan b\nEND 4\nEND 4\n"
+    expect send("c", "QUEUE {Size.largest()}\n") == "END {Size.largest()}\n"
+  })
+}
+
+fn first_dues(numbers: [Int]) -> Text { numbers.map(n => "DUE S{n} 1 {n} disk r1\n").join("") }
+
+test "the queue comes in pages, which stay in step as servers are retested" {
+  with_server(() => {
+    numbers = List.filled_by(1_002, i => i + 1)
+    _ = send("a", numbers.map(n => "RESULT S{n} disk FAIL r1\n").join(""))
+    expect send("a", "QUEUE\n") == "{first_dues(numbers[..1_000])}MORE 1000\n"
+
+    expect send("a", "RETEST S1 2 ann\nRETEST S1001 2 ann\n") == "OPENED 2 ann\n".repeat(2)
+    expect send("a", "QUEUE 1000\n") == "DUE S1002 1 1002 disk r1\nEND 1002\n"
+    expect send("a", "QUEUE\n") == "{first_dues(numbers[1..1_000])}{first_dues([1_002])}END 1002\n"
   })
 }

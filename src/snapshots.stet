@@ -35,6 +35,8 @@ fn pass_row(burn_in: BurnIn, test_name: Name, citation: Citation) -> Row {
 pub Book is InRows {
   fn each_row(self, save: fn(take Row)) {
     save(:result_count(@result_count))
+
+    // The queue is rebuilt from the failures, which takes knowing each server's current burn-in.
     for serial, names in @openers { save(:openers(serial, names)) }
     for burn_in, citation in @first_failures { save(failure_row(burn_in, citation)) }
     for (burn_in, test_name), citation in @first_passes {
@@ -86,7 +88,12 @@ spec fn Book.holds_first_rows(self, book: Book, count: Int) -> Bool {
 // Saves a Book and loads it, as the engine does. Nothing calls this, but a claim can't edit a Book.
 pub fn reloaded(book: Book) -> Book {
   // `identical` compares the order of a Map too, which is the order of the rework list.
-  claim identical(result, book)
+  claim identical(Book { ..result, queue: book.queue }, book)
+
+  // The queue's blocks may be cut in other places, but it has the same servers.
+  claim every history: History {
+    if book.summarizes(history) { result.summarizes(history) }
+  }
 
   proof maps_go_by_entries()
   var loaded = Book.new(), count = 0

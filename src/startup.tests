@@ -168,8 +168,8 @@ const whole_snapshot_hex: Str = """
 // What the last build with one burn-in left after the same results, when it was stopped cleanly.
 const row_snapshot_hex: Str = """
   0a0a0a0a0a0a0a0a0a0a0a0a0a0a0a0a0a0a0a0a0a0a0a0a0a0a0a0a0a0a0a0a0a0a0a0a0a0a0a0a0a0a0a0a0a0a31
-  373730383830363032202332203233360a0a3339333635313830313120302052c197b505c25c1a4642524f4b454e83
-  766b0d88ccff01446469736b4161c25c1a44414c534f83766b0d88ccff024366616e4161c3278444474f4f44446469
+  373730383830363032202332203233360a0a3230303633303532363320302052c197b505c25c1a4642524f4b454e83
+  766b0d88ccff01446469736b4161c25c1a44414c534f83766b0d88ccff024366616e4162c3278444474f4f44446469
   736b83766b0d88ccff03446469736b4161c3278444474f4f44466d656d6f727983766b0d88ccff04466d656d6f7279
   4162c327844642524f4b454e446469736b83766b0d88ccff05446469736b41610a0a32313834323133343936203120
   0a
@@ -178,9 +178,9 @@ const row_snapshot_hex: Str = """
 // The same when it was killed. The batch in this log has a `VERDICT` and a `REWORK` too.
 const log_hex: Str = """
   0a323138343231333439362031200a0a3534383930393632372031352052c197b5000a0a3231313138393633323220
-  333520546275696c6437974736dd4c703f0a0a3138353730353438313420333520438200007e3c0267c1502d84b416
+  333520546275696c6437974736dd4c703f0a0a3237393934393635353120333520438200007e3c0267c1502d84b416
   08810d88ccff4642524f4b454ec0182f446469736b4161c1502d84b41608810d88ccff44414c534fc0182f4366616e
-  4161c1502d84b41608810d88ccff44474f4f44c0a5e6446469736b4161c12d8dc1d68b44474f4f44c1502d84b41608
+  4162c1502d84b41608810d88ccff44474f4f44c0a5e6446469736b4161c12d8dc1d68b44474f4f44c1502d84b41608
   810d88ccff44474f4f44c0a5e6466d656d6f72794162c1502d84b41608810d88ccff4642524f4b454ec0a5e6446469
   736b4161c12d8dc11846000a
   """
@@ -191,7 +191,7 @@ table OldData    | hex: Str           | file_number: Int | is_log: Bool {
   log            | log_hex            | 0                | true
 }
 
-test "an earlier build's data is loaded, and saved again in this build's rows" {
+test "an earlier build's data is loaded as burn-in 1, and saved again in this build's rows" {
   old_data = each(OldData.all)
   scenarios.run(main.main, autostart: false, () => {
     saved = codec.from_hex(old_data.hex.replace("\n", "")) else panic("it's hex")
@@ -204,6 +204,11 @@ test "an earlier build's data is loaded, and saved again in this build's rows" {
       start(settings)
       expect send("client-{number}", "VERDICT BROKEN\nVERDICT GOOD\nREWORK\nRESULT X fan PASS a\n")
         == "FAILED 1 disk a\nPASSED 4 memory b\nBROKEN\nALSO\nEND 2\nOK {number}\n"
+      expect send("client-{number}", "STATUS GOOD\nQUEUE\n")
+        == "BURNIN 1 PASSED 4 memory b\nDUE BROKEN 1 1 disk a\nDUE ALSO 1 2 fan b\nEND 2\n"
     }
+
+    expect send("ann", "RETEST BROKEN 2 ann\nQUEUE\n")
+      == "OPENED 2 ann\nDUE ALSO 1 2 fan b\nEND 2\n"
   })
 }

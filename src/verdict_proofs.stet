@@ -150,10 +150,49 @@ pub proof fn rework_list_has_each_failed_server_once(book: Book, serial: Serial,
     == if book.verdict(BurnIn { serial, number: 1 }, plan) is :failed(_) { 1 } else { 0 }
 }
 
+// Whether this is a server's current burn-in, with its first failure.
+spec fn History.is_due(self, due: Due) -> Bool {
+  due.burn_in.number == @current_number(due.burn_in.serial)
+    and is_genuine(due.failure, @results, due.burn_in, :failed)
+    and not has_failed(@results, due.failure.number - 1, due.burn_in)
+}
+
+pub spec fn is_right_queue_page(page: QueuePage, history: History, after: Size) -> Bool {
+  dues = page.dues
+  (if page.has_more { dues.size == 1_000 } else { dues.size <= 1_000 })
+    and page.end == (if dues.last() is some(last) { last.failure.number } else { after })
+    and (every due in dues { history.is_due(due) and due.failure.number > after })
+    and (every index in 1..dues.size {
+      dues[index - 1].failure.number < dues[index].failure.number
+    })
+    and (every due: Due {
+      if history.is_due(due) and after < due.failure.number <= page.end { dues.has(due) }
+    })
+    and page.has_more == any due: Due { history.is_due(due) and due.failure.number > page.end }
+}
+
 // ## How a Book relates to its history
 
 pub spec fn Book.summarizes(self, history: History) -> Bool {
-  @holds_firsts(history.results) and @holds_openings(history.openings) and history.is_possible()
+  @holds_firsts(history.results)
+    and @holds_openings(history.openings)
+    and history.is_possible()
+    and @has_right_queue()
+}
+
+// Whether the queue has just the failures of current burn-ins.
+spec fn Book.has_right_queue(self) -> Bool {
+  failures = @first_failures.entry_list()
+  (every entry in @queue.entries() {
+    burn_in = failures[entry.value].key
+    entry.key == failures[entry.value].value.number
+      and burn_in.number == @current_number(burn_in.serial)
+  })
+    and every index, failure in failures {
+      if failure.key.number == @current_number(failure.key.serial) {
+        @queue.get(failure.value.number) == index
+      }
+    }
 }
 
 // Whether each result is for an open burn-in, and each opening followed a failure of the one

@@ -3,6 +3,7 @@
 part snapshots, verdict_proofs
 
 import bytes { Bytes }
+import sorted { SortedMap }
 import server/state_machine { InRows }
 import ./results { BurnIn, BurnInNumber, Citation, Name, Outcome, Report, Retest, Serial }
 
@@ -15,6 +16,12 @@ pub type Verdict = pending(missing: List<Name>) | passed(Citation) | failed(Cita
 
 // Part of the rework list. `end` is how many servers the list has up to the end of this page.
 pub data Page { serials: List<Serial>, end: Size, has_more: Bool }
+
+// A server that awaits rework: its current burn-in, and the failure that decided it.
+pub data Due { burn_in: BurnIn, failure: Citation }
+
+// Part of the queue. The next page is the one after the result that's numbered `end`.
+pub data QueuePage { dues: List<Due>, end: Int, has_more: Bool }
 
 // A position in a Book's `first_failures`, which only grows at its end. It takes less memory than
 // another copy of the serial number would.
@@ -32,7 +39,11 @@ pub type Book {
   openers: Map<Serial, Openers> = Map(),
   // The failures of burn-in 1. Every server that ever failed has just one of those.
   rework: List<FailureIndex> = [],
+  // The failures of current burn-ins, by their result numbers.
+  queue: SortedMap<Int, FailureIndex> = SortedMap.new(),
 }
+  claim @queue.is_valid()
+  claim every entry in @queue.entries() { entry.value < @first_failures.size }
   claim @rework == range_list(0, @first_failures.size)
     .filter(index => @first_failures.entry_list()[index].key.number == 1)
 
@@ -93,7 +104,9 @@ pub fn Book.record(edit self, report: Report) -> Int {
 fn Book.add_failure(edit self, take burn_in: BurnIn, take citation: Citation) {
   if @first_failures.has(burn_in) { return }
 
-  if burn_in.number == 1 { @rework.push(@first_failures.size) }
+  index = @first_failures.size
+  if burn_in.number == @current_number(burn_in.serial) { _ = @queue.put(citation.number, index) }
+  if burn_in.number == 1 { @rework.push(index) }
   @first_failures[burn_in] = citation
 }
 
@@ -111,8 +124,10 @@ pub fn Book.retest(edit self, retest: Retest) {
   claim @rework_list() == (old self).rework_list()
 
   current = @current_burn_in(retest.burn_in.serial)
-  if retest.burn_in.number != current.number + 1 or not @first_failures.has(current) { return }
+  if retest.burn_in.number != current.number + 1 { return }
+  failure = @first_failures.get(current) else return
 
+  _ = @queue.remove(failure.number)
   @openers.get_or_insert(current.serial, []).push(retest.technician)
 }
 
@@ -160,4 +175,25 @@ pub fn Book.rework_page(self, skip: Size) -> Page {
   }
 
   Page { serials, end, has_more: end < total }
+}
+
+// Lists the servers whose current burn-in was failed by a result that's numbered above `after`.
+pub fn Book.queue_page(self, after: Size) -> QueuePage {
+  claim never panics
+  claim every history: History {
+    if @summarizes(history) { is_right_queue_page(result, history, after) }
+  }
+
+  var dues = List<Due>(), end: Int = after
+  for entry in @queue.iter().greater_than(after) {
+    if dues.size == page_size { return QueuePage { dues, end, has_more: true } }
+    dues.push(Due {
+      burn_in: @first_failures.key_at(entry.value),
+      failure: @first_failures.value_at(entry.value),
+    })
+
+    end = entry.key
+  }
+
+  QueuePage { dues, end, has_more: false }
 }
