@@ -16,7 +16,7 @@ data Part { batch: Text, position: Int, request: model.Request }
 type Record = Call<Part, List<Text>>
 
 // What the model has run so far. `progress` has the number of requests for each batch.
-data Run { history: List<model.Result> = [], progress: Map<Text, Int> = Map() }
+data Run { history: model.History = model.History {}, progress: Map<Text, Int> = Map() }
 
 // A request only runs after all the earlier ones in its batch. That holds even for one that got no
 // reply, or a pass could count while the failure that was sent before it was lost.
@@ -25,7 +25,7 @@ fn fits(edit run: Run, call: Record, all_replies: [Text]) -> Bool {
   if (run.progress.get(part.batch) else 0) != part.position { return false }
 
   // This keeps the search short: a result that got no reply can't have another one's number.
-  if call.result is none and all_replies.has("OK {run.history.size + 1}\n") { return false }
+  if call.result is none and all_replies.has("OK {run.history.results.size + 1}\n") { return false }
 
   run.progress[part.batch] = part.position + 1
   expected = model.reply(edit run.history, part.request)
@@ -65,7 +65,7 @@ fn call_batch(name: Str, requests: [model.Request], pace: Timing) -> List<Record
   // A result that got no reply may still have been saved, but such a question has no effect.
   var parts = List<Part>()
   for index, request in requests {
-    if index < answered_count or request is :report(_) {
+    if index < answered_count or request is :report(_, _) {
       parts.push(Part { batch: name, position: parts.size, request })
     }
   }
@@ -96,9 +96,11 @@ fn are_all_answered(clients: [List<Record>]) -> Bool {
 fn expect_some_order_fits(take clients: List<List<Record>>) {
   // The number of this last result shows how many were saved.
   last = model.Result { server: :s2, test_kind: :fan, has_passed: true, node: :a }
-  audit = call_batch("auditor", [:verdict(:s1), :verdict(:s2), :rework, :report(last)], Timing {
-    gaps: [1ms],
-  })
+  audit = call_batch(
+    "auditor",
+    [:verdict(:s1, 1), :verdict(:s2, 1), :rework, :report(last, 1)],
+    Timing { gaps: [1ms] },
+  )
 
   expect audit.count(call => call.result is not none) == 4
 

@@ -9,7 +9,7 @@ import ./scenes { with_server }
 with scenarios
 
 // Applies a call to the model, and returns whether the model gives the same reply.
-fn fits(edit history: List<model.Result>, call: Call<Request, Text>) -> Bool {
+fn fits(edit history: model.History, call: Call<Request, Text>) -> Bool {
   call.result == model.reply(edit history, call.request)
 }
 
@@ -38,7 +38,7 @@ fn run_clients() -> List<List<Call<Request, Text>>> {
 
 // Asks for everything once the clients have finished, so that a lost result is noticed too.
 fn read_back() -> List<Call<Request, Text>> {
-  requests: List<Request> = [:verdict(:s1), :verdict(:s2), :rework]
+  requests: List<Request> = [:verdict(:s1, 1), :verdict(:s2, 1), :rework]
   requests.map(request => concurrency_check.call(request, Timing { gaps: [1ms] }, each => {
     send("auditor", each) else panic("a healthy server didn't answer")
   }))
@@ -47,7 +47,7 @@ fn read_back() -> List<Call<Request, Text>> {
 fn expect_some_order_fits(take clients: List<List<Call<Request, Text>>>) {
   clients.push(read_back())
   calls = concurrency_check.merge(clients)
-  expect concurrency_check.find_violation(List<model.Result>(), calls, fits) is none
+  expect concurrency_check.find_violation(model.History {}, calls, fits) is none
 }
 
 test "concurrent clients are all answered, as if one at a time" {

@@ -173,25 +173,93 @@ type Required = List<model.Test> where 1 <= it.size <= 3
 type Step = report(model.Result) | restart(Stop, Required)
 type Steps = List<Step> where it.size <= 16
 
+// Sends the requests together, and expects the model's replies.
+fn expect_replies(
+  connection: Str,
+  requests: [model.Request],
+  edit history: model.History,
+  required: [model.Test],
+) {
+  var expected = ""
+  for request in requests { expected.add(model.reply(edit history, request, required)) }
+  expect send(connection, requests.map(request => request.line()).join("")) == expected
+}
+
 test "the server agrees with the model, across restarts with any list of tests" (steps: Steps) {
   with_server(() => {
-    var history = List<model.Result>(), required = model.usual_tests
+    var history = model.History {}, required = model.usual_tests
     for index, step in steps {
       match step {
-        :report(result) => {
-          history.push(result)
-          expect send("node-{index}", result.line()) == "OK {history.size}\n"
-        }
+        :report(result) =>
+          expect_replies("node-{index}", [:report(result, 1)], edit history, required)
         :restart(stop, tests) => {
           required = tests
           restart(stop, tests.map(kind => kind.name).join(","))
         }
       }
 
-      expect send("technician-{index}", "VERDICT s1\nVERDICT s2\nREWORK\n")
-        == model.verdict(history, :s1, required)
-          + model.verdict(history, :s2, required)
-          + model.rework_list(history)
+      expect_replies(
+        "technician-{index}",
+        [:verdict(:s1, 1), :verdict(:s2, 1), :rework],
+        edit history,
+        required,
+      )
+    }
+  })
+}
+
+// A burn-in is drawn by its distance from the current one, so that a short run gets to later ones.
+type Offset = Int where -1 <= it <= 1
+
+type RetestStep =
+  | report(model.Result, Offset)
+  | retest(model.Server, Offset, model.Technician)
+  | fail_and_retest(model.Server, model.Technician)
+  | restart(Stop, Required)
+
+type RetestSteps = List<RetestStep> where it.size <= 16
+
+fn requests_for(step: RetestStep, history: model.History) -> List<model.Request> {
+  match step {
+    :report(result, offset) => [:report(result, max(history.current(result.server) + offset, 1))]
+    :retest(server, offset, technician) => [
+      :retest(model.Retest { server, burn_in: history.current(server) + 1 + offset, technician }),
+    ]
+    :fail_and_retest(server, technician) => [
+      :report(
+        model.Result { server, test_kind: :fan, has_passed: false, node: :a },
+        history.current(server),
+      ),
+      :retest(model.Retest { server, burn_in: history.current(server) + 1, technician }),
+    ]
+    :restart(_, _) => []
+  }
+}
+
+fn all_questions(history: model.History) -> List<model.Request> {
+  var questions: List<model.Request> = [:rework, :queue(0), :queue(history.results.size / 2)]
+  for server in model.Server.all {
+    questions.push(:status(server))
+    for burn_in in 1..=history.current(server) + 1 { questions.push(:verdict(server, burn_in)) }
+  }
+
+  questions
+}
+
+test "the server agrees with the model as servers are retested" (steps: RetestSteps) {
+  with_server(() => {
+    var history = model.History {}, required = model.usual_tests
+    for index, step in steps {
+      if step is :restart(stop, tests) {
+        required = tests
+        restart(stop, tests.map(kind => kind.name).join(","))
+      }
+
+      for position, request in requests_for(step, history) {
+        expect_replies("node-{index}-{position}", [request], edit history, required)
+      }
+
+      expect_replies("technician-{index}", all_questions(history), edit history, required)
     }
   })
 }

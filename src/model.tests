@@ -1,63 +1,110 @@
-// A slow, plain model, written from SPEC.md's words. It keeps every result, reads them from the
-// start for each answer, and calls nothing of the program's.
+// A slow, plain model, written from the words of SPEC.md and of the ticket for retests. It keeps
+// every result and opening, reads them all for each answer, and calls nothing of the program's.
 import sim
 
 // There are few of each, so that generated results often overlap. `fan` isn't usually required.
 pub type Server = s1 | s2
 pub type Test = memory | disk | fan
 pub type Node = a | b
+pub type Technician = ann | bob
 
 pub const usual_tests: List<Test> = [:memory, :disk]
+pub const unopened: Str = "ERR unopened\n"
 
 pub data Result { server: Server, test_kind: Test, has_passed: Bool, node: Node }
+pub data Retest { server: Server, burn_in: Int, technician: Technician }
 
-pub fn Result.line(self) -> Text {
-  "RESULT {@server.name} {@test_kind.name} {if @has_passed { "PASS" } else { "FAIL" }} {@node.name}\n"
-}
+// Each result is kept with its burn-in.
+pub data History { results: List<(Result, Int)> = [], openings: List<Retest> = [] }
 
-pub type Request = report(Result) | verdict(Server) | rework
+pub type Request =
+  | report(Result, burn_in: Int)
+  | retest(Retest)
+  | verdict(Server, burn_in: Int)
+  | status(Server)
+  | rework
+  | queue(after: Int)
 
 pub fn Request.line(self) -> Text {
   match self {
-    :report(result) => result.line()
-    :verdict(server) => "VERDICT {server.name}\n"
+    :report(result, burn_in) => {
+      outcome = if result.has_passed { "PASS" } else { "FAIL" }
+      words = "{result.server.name} {result.test_kind.name} {outcome} {result.node.name}"
+      "RESULT {words}{ending(burn_in)}"
+    }
+    :retest(retest) => "RETEST {retest.server.name} {retest.burn_in} {retest.technician.name}\n"
+    :verdict(server, burn_in) => "VERDICT {server.name}{ending(burn_in)}"
+    :status(server) => "STATUS {server.name}\n"
     :rework => "REWORK\n"
+    :queue(after) => "QUEUE {after}\n"
   }
+}
+
+fn ending(burn_in: Int) -> Text {
+  if burn_in == 1 { "\n" } else { " {burn_in}\n" }
 }
 
 // Most requests are about one server and most results pass, so that all three verdicts come up.
 pub fn random_request(is_result: Bool) -> Request {
   server: Server = if Sim.below(5) == 0 { :s2 } else { :s1 }
   if not is_result {
-    return if Sim.below(4) == 0 { :rework } else { :verdict(server) }
+    return if Sim.below(4) == 0 { :rework } else { :verdict(server, 1) }
   }
 
-  :report(Result {
+  result = Result {
     server,
     test_kind: sim.one_of(Test.all),
     has_passed: Sim.below(5) > 0,
     node: sim.one_of(Node.all),
-  })
+  }
+
+  :report(result, 1)
 }
 
 // Runs a request, and returns its reply.
-pub fn reply(edit history: List<Result>, request: Request) -> Text {
+pub fn reply(edit history: History, request: Request, required: [Test] = usual_tests) -> Text {
   match request {
-    :report(result) => {
-      history.push(result)
-      "OK {history.size}\n"
+    :report(result, burn_in) => {
+      if burn_in > history.current(result.server) { return unopened }
+      history.results.push((result, burn_in))
+      "OK {history.results.size}\n"
     }
-    :verdict(server) => verdict(history, server)
-    :rework => rework_list(history)
+    :retest(retest) => history.retest(retest)
+    :verdict(server, burn_in) => history.verdict(server, burn_in, required)
+    :status(server) => {
+      current = history.current(server)
+      "BURNIN {current} {history.verdict(server, current, required)}"
+    }
+    :rework => history.rework_list()
+    :queue(after) => history.queue(after)
   }
 }
 
-// The reply to `VERDICT server`.
-pub fn verdict(history: [Result], server: Server, required: [Test] = usual_tests) -> Text {
+pub fn History.current(self, server: Server) -> Int {
+  @openings.filter(opening => opening.server == server).map(opening => opening.burn_in).max() else 1
+}
+
+fn History.retest(edit self, retest: Retest) -> Text {
+  for opening in @openings {
+    if opening.server == retest.server and opening.burn_in == retest.burn_in {
+      return "OPENED {opening.burn_in} {opening.technician.name}\n"
+    }
+  }
+
+  current = @current(retest.server)
+  has_failed = @verdict(retest.server, current, usual_tests).starts_with("FAILED")
+  if retest.burn_in - 1 != current or not has_failed { return "REFUSED {current}\n" }
+  @openings.push(retest)
+  "OPENED {retest.burn_in} {retest.technician.name}\n"
+}
+
+fn History.verdict(self, server: Server, burn_in: Int, required: [Test]) -> Text {
+  if burn_in > @current(server) { return "REFUSED {@current(server)}\n" }
+
   var missing = List<Test>(), last_pass = ""
   for kind in required { missing.push_unique(kind) }
-  for index, result in history {
-    if result.server != server { continue }
+  for index, (result, its_burn_in) in @results {
+    if result.server != server or its_burn_in != burn_in { continue }
     citation = "{index + 1} {result.test_kind.name} {result.node.name}"
     if not result.has_passed { return "FAILED {citation}\n" }
     if missing.find(result.test_kind) is some(position) {
@@ -70,12 +117,26 @@ pub fn verdict(history: [Result], server: Server, required: [Test] = usual_tests
   "PENDING {missing.map(kind => kind.name).join(" ")}\n"
 }
 
-// The reply to `REWORK`.
-pub fn rework_list(history: [Result]) -> Text {
+fn History.rework_list(self) -> Text {
   var lines = List<Text>()
-  for result in history {
+  for (result, _) in @results {
     if not result.has_passed { lines.push_unique("{result.server.name.upper_ascii()}\n") }
   }
 
   "{lines.join("")}END {lines.size}\n"
+}
+
+fn History.queue(self, after: Int) -> Text {
+  var lines = "", end = after
+  for index, (result, _) in @results {
+    current = @current(result.server)
+    citation = "{index + 1} {result.test_kind.name} {result.node.name}"
+    if index + 1 > after
+        and @verdict(result.server, current, usual_tests) == "FAILED {citation}\n" {
+      lines.add("DUE {result.server.name.upper_ascii()} {current} {citation}\n")
+      end = index + 1
+    }
+  }
+
+  "{lines}END {end}\n"
 }
