@@ -1,10 +1,10 @@
-// Several clients each send a batch of results and questions without waiting for replies. Some
-// one-at-a-time order has to explain every reply, and it has to keep each batch in order.
+// Several clients each send a batch of requests without waiting for replies. Some one-at-a-time
+// order has to explain every reply, and it has to keep each batch in order.
 import concurrency_check { Call, Timing }
 import sim
 import tasks
 import server/scenarios { DiskFault, set_disk_fault, wait, write_bytes_until }
-import ./model
+import ./model { Workload }
 import ./scenes { send, with_server }
 
 with scenarios
@@ -15,7 +15,8 @@ data Part { batch: Text, position: Int, request: model.Request }
 // Its result is the replies to the whole batch, or none if this request got none.
 type Record = Call<Part, List<Text>>
 
-// What the model has run so far. `progress` has the number of requests for each batch.
+// What the model has run so far. `progress` has the number of requests for each batch, or -1
+// for one that an unopened result has ended.
 data Run { history: model.History = model.History {}, progress: Map<Text, Int> = Map() }
 
 // A request only runs after all the earlier ones in its batch. That holds even for one that got no
@@ -25,19 +26,29 @@ fn fits(edit run: Run, call: Record, all_replies: [Text]) -> Bool {
   if (run.progress.get(part.batch) else 0) != part.position { return false }
 
   // This keeps the search short: a result that got no reply can't have another one's number.
-  if call.result is none and all_replies.has("OK {run.history.results.size + 1}\n") { return false }
+  takes_number =
+    part.request is :report(result, burn_in) and burn_in <= run.history.current(result.server)
+  if call.result is none
+      and takes_number
+      and all_replies.has("OK {run.history.results.size + 1}\n") {
+    return false
+  }
 
-  run.progress[part.batch] = part.position + 1
   expected = model.reply(edit run.history, part.request)
+  run.progress[part.batch] = if expected == model.unopened { -1 } else { part.position + 1 }
   call.result is some(replies) and replies[part.position] == expected
 }
 
-// Splits what a connection received into whole replies. Only a reply's last line has a space.
+// Splits what a connection received into whole replies. Apart from the queue's entries, only a
+// reply's last line has a space.
 fn split_replies(received: [u8]) -> List<Text> {
-  var replies = List<Text>(), reply = ""
+  var replies = List<Text>(), reply = "", line = ""
   for character in received.utf8_lossy().chars {
-    reply.push_char(character)
-    if character == '\n' and reply.contains(" ") { replies.push(replace(edit reply, "")) }
+    line.push_char(character)
+    if character != '\n' { continue }
+    reply.add(line)
+    if line.contains(" ") and not line.starts_with("DUE ") { replies.push(replace(edit reply, "")) }
+    line.clear()
   }
 
   replies
@@ -62,10 +73,11 @@ fn call_batch(name: Str, requests: [model.Request], pace: Timing) -> List<Record
   whole = concurrency_check.call(first, pace, _ => send_batch(name, requests))
   answered_count = whole.result?.size else 0
 
-  // A result that got no reply may still have been saved, but such a question has no effect.
+  // A result or a retest that got no reply may still have been saved, but such a question has no
+  // effect.
   var parts = List<Part>()
   for index, request in requests {
-    if index < answered_count or request is :report(_, _) {
+    if index < answered_count or request is :report(_, _) | :retest(_) {
       parts.push(Part { batch: name, position: parts.size, request })
     }
   }
@@ -76,12 +88,12 @@ fn call_batch(name: Str, requests: [model.Request], pace: Timing) -> List<Record
 }
 
 // Each of three clients sends two batches of four requests.
-fn run_clients(name: Str) -> List<List<Record>> {
+fn run_clients(name: Str, workload: Workload) -> List<List<Record>> {
   pace = Timing { gaps: [0s, 5ms, 50ms] }
   tasks.map_index(3, client => {
     var calls = List<Record>()
     for batch in 0..2 {
-      requests = List.filled_by(4, _ => model.random_request(is_result: Sim.below(2) == 0))
+      requests = List.filled_by(4, _ => workload.random_request(is_result: Sim.below(2) == 0))
       calls.append(call_batch("{name}-{client}-{batch}", requests, pace))
     }
 
@@ -89,20 +101,21 @@ fn run_clients(name: Str) -> List<List<Record>> {
   })
 }
 
+fn begins_answered_batch(call: Record) -> Bool {
+  call.request.position == 0
+    and call.result is some(replies)
+    and (replies.size == 4 or replies.last() == model.unopened)
+}
+
 fn are_all_answered(clients: [List<Record>]) -> Bool {
-  clients.all(calls => calls.count(call => call.result is not none) == 8)
+  clients.all(calls => calls.count(begins_answered_batch) == 2)
 }
 
 fn expect_some_order_fits(take clients: List<List<Record>>) {
   // The number of this last result shows how many were saved.
   last = model.Result { server: :s2, test_kind: :fan, has_passed: true, node: :a }
-  audit = call_batch(
-    "auditor",
-    [:verdict(:s1, 1), :verdict(:s2, 1), :rework, :report(last, 1)],
-    Timing { gaps: [1ms] },
-  )
-
-  expect audit.count(call => call.result is not none) == 4
+  audit = call_batch("auditor", model.audit + [:report(last, 1)], Timing { gaps: [1ms] })
+  expect audit.count(call => call.result is not none) == model.audit.size + 1
 
   clients.push(audit)
   calls = concurrency_check.merge(clients)
@@ -115,8 +128,9 @@ fn expect_some_order_fits(take clients: List<List<Record>>) {
 }
 
 test "concurrent batches are all answered, as if one request at a time" {
+  workload = each(Workload.all)
   with_server(() => {
-    clients = simulate(only: [], () => run_clients("client"))
+    clients = simulate(only: [], () => run_clients("client", workload))
     expect are_all_answered(clients)
     expect_some_order_fits(clients)
   })
@@ -124,7 +138,12 @@ test "concurrent batches are all answered, as if one request at a time" {
 
 test "concurrent batches fit one order through crashes and disk failures" {
   set_time_limit(120s)
-  with_server(() => expect_some_order_fits(simulate(() => run_clients("client"))))
+  with_server(() => expect_some_order_fits(simulate(() => run_clients("client", :first_burn_ins))))
+}
+
+test "concurrent batches with retests fit one order through crashes and disk failures" {
+  set_time_limit(120s)
+  with_server(() => expect_some_order_fits(simulate(() => run_clients("client", :retests))))
 }
 
 type Milliseconds = Int where 0 <= it <= 200
@@ -140,12 +159,10 @@ table Outage   | fault: DiskFault | length: Duration {
   late_errors  | :error_after(1)  | 3s
 }
 
-test "concurrent batches fit one order when the disk fails and recovers" (delay: Milliseconds) {
-  set_time_limit(120s)
-  outage = each(Outage.all)
+fn expect_order_through_outage(workload: Workload, outage: Outage, delay: Milliseconds) {
   with_server(() => {
     (during, _) = tasks.all(
-      () => run_clients("during"),
+      () => run_clients("during", workload),
       () => {
         wait(1ms * delay)
         set_disk_fault(outage.fault)
@@ -155,10 +172,20 @@ test "concurrent batches fit one order when the disk fails and recovers" (delay:
     )
 
     wait(10s)
-    after = run_clients("after")
+    after = run_clients("after", workload)
     expect are_all_answered(after)
     expect_some_order_fits(during + after)
   })
+}
+
+test "concurrent batches fit one order when the disk fails and recovers" (delay: Milliseconds) {
+  set_time_limit(120s)
+  expect_order_through_outage(:first_burn_ins, each(Outage.all), delay)
+}
+
+test "so do concurrent batches with retests" (delay: Milliseconds) {
+  set_time_limit(120s)
+  expect_order_through_outage(:retests, each(Outage.all), delay)
 }
 
 // The node has to resend whatever wasn't acknowledged, but a technician may ask before it does.

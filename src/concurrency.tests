@@ -3,7 +3,7 @@
 import concurrency_check { Call, Timing }
 import tasks
 import server/scenarios { write_bytes_until }
-import ./model { Request }
+import ./model { Request, Workload }
 import ./scenes { with_server }
 
 with scenarios
@@ -20,15 +20,15 @@ fn send(connection: Str, request: Request) -> Text? {
   if text == "" or text == "ERR down\n" { none } else { text }
 }
 
-// Three nodes and two technicians each make three requests. A client whose request gets no answer
-// uses a new connection for the next.
-fn run_clients() -> List<List<Call<Request, Text>>> {
+// Three nodes and two technicians each make three requests. A client whose request gets no answer,
+// or an error, uses a new connection for the next.
+fn run_clients(workload: Workload) -> List<List<Call<Request, Text>>> {
   pace = Timing { gaps: [0s, 1ms, 5ms] }
   tasks.map_index(5, client => {
     var calls = List<Call<Request, Text>>()
     for _ in 0..3 {
-      connection = "client-{client}-{calls.count(call => call.result is none)}"
-      request = model.random_request(is_result: client < 3)
+      connection = "client-{client}-{calls.count(call => call.result is none or call.result == model.unopened)}"
+      request = workload.random_request(is_result: client < 3)
       calls.push(concurrency_check.call_or_unknown(request, pace, each => send(connection, each)))
     }
 
@@ -36,10 +36,8 @@ fn run_clients() -> List<List<Call<Request, Text>>> {
   })
 }
 
-// Asks for everything once the clients have finished, so that a lost result is noticed too.
 fn read_back() -> List<Call<Request, Text>> {
-  requests: List<Request> = [:verdict(:s1, 1), :verdict(:s2, 1), :rework]
-  requests.map(request => concurrency_check.call(request, Timing { gaps: [1ms] }, each => {
+  model.audit.map(request => concurrency_check.call(request, Timing { gaps: [1ms] }, each => {
     send("auditor", each) else panic("a healthy server didn't answer")
   }))
 }
@@ -50,15 +48,26 @@ fn expect_some_order_fits(take clients: List<List<Call<Request, Text>>>) {
   expect concurrency_check.find_violation(model.History {}, calls, fits) is none
 }
 
-test "concurrent clients are all answered, as if one at a time" {
+fn expect_all_answered_in_order(workload: Workload) {
   with_server(() => {
-    clients = simulate(only: [], run_clients)
+    clients = simulate(only: [], () => run_clients(workload))
     expect clients.all(calls => calls.all(call => call.result is not none))
     expect_some_order_fits(clients)
   })
 }
 
+test "concurrent clients are all answered, as if one at a time" {
+  expect_all_answered_in_order(:first_burn_ins)
+}
+
+test "so are concurrent clients that retest" { expect_all_answered_in_order(:retests) }
+
 test "concurrent clients' answers fit one order through crashes and disk failures" {
   set_time_limit(120s)
-  with_server(() => expect_some_order_fits(simulate(run_clients)))
+  with_server(() => expect_some_order_fits(simulate(() => run_clients(:first_burn_ins))))
+}
+
+test "concurrent retests fit that order too, through crashes and disk failures" {
+  set_time_limit(120s)
+  with_server(() => expect_some_order_fits(simulate(() => run_clients(:retests))))
 }

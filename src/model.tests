@@ -44,22 +44,44 @@ fn ending(burn_in: Int) -> Text {
   if burn_in == 1 { "\n" } else { " {burn_in}\n" }
 }
 
-// Most requests are about one server and most results pass, so that all three verdicts come up.
-pub fn random_request(is_result: Bool) -> Request {
+// With `first_burn_ins`, most results pass, so that all three verdicts come up. With `retests`,
+// most fail, so that later burn-ins open.
+pub type Workload = first_burn_ins | retests
+
+// Most requests are about one server, so that they race.
+pub fn Workload.random_request(self, is_result: Bool) -> Request {
   server: Server = if Sim.below(5) == 0 { :s2 } else { :s1 }
-  if not is_result {
-    return if Sim.below(4) == 0 { :rework } else { :verdict(server, 1) }
+  match self {
+    :first_burn_ins if is_result => :report(random_result(server, Sim.below(5) > 0), 1)
+    :first_burn_ins => if Sim.below(4) == 0 { :rework } else { :verdict(server, 1) }
+    :retests if is_result =>
+      :report(random_result(server, Sim.below(3) == 0), sim.one_of([1, 1, 2]))
+    :retests => match Sim.below(6) {
+      0 => :verdict(server, 2)
+      1 => :status(server)
+      2 => :queue(Sim.below(2))
+      else => :retest(Retest {
+        server,
+        burn_in: sim.one_of([2, 2, 3]),
+        technician: sim.one_of(Technician.all),
+      })
+    }
   }
-
-  result = Result {
-    server,
-    test_kind: sim.one_of(Test.all),
-    has_passed: Sim.below(5) > 0,
-    node: sim.one_of(Node.all),
-  }
-
-  :report(result, 1)
 }
+
+fn random_result(server: Server, has_passed: Bool) -> Result {
+  Result { server, test_kind: sim.one_of(Test.all), has_passed, node: sim.one_of(Node.all) }
+}
+
+// What to ask once the clients have finished, so that a lost result or opening is noticed too.
+pub const audit: List<Request> = [
+  :verdict(:s1, 1),
+  :verdict(:s2, 1),
+  :status(:s1),
+  :status(:s2),
+  :rework,
+  :queue(0),
+]
 
 // Runs a request, and returns its reply.
 pub fn reply(edit history: History, request: Request, required: [Test] = usual_tests) -> Text {
