@@ -12,13 +12,13 @@ pub fn Session.read_line(edit self) -> Text {
   @lines.line().utf8_lossy()
 }
 
-pub fn start(port: net.Port, settings: List<exec.EnvVar> = []) -> exec.Child {
+pub fn start(port: net.Port, settings: List<exec.EnvVar> = [], folder: Str = "data") -> exec.Child {
   program = Env.get("PROGRAM") else panic("PROGRAM isn't set")
   command = exec.any_program(program, [
     "--listen",
     "127.0.0.1:{port}",
     "--data",
-    "data",
+    "{folder}",
     "--tests",
     "memory,disk",
   ])
