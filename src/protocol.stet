@@ -3,7 +3,7 @@ part protocol_proofs
 
 import ./engine { Reply, Request }
 import ./results { BurnIn, BurnInNumber, Citation, Name, Outcome, Report, Retest, Serial }
-import ./verdicts { Page, QueuePage, Verdict }
+import ./verdicts { Due, Page, QueuePage, Verdict }
 
 pub const max_line_size = 1_024
 
@@ -111,6 +111,9 @@ fn format_citation(citation: Citation) -> Text {
 
 // Only the last line has a space in it, so no serial number can be taken for it.
 fn format_page(page: Page) -> Text {
+  claim result
+    == page.serials.flat_map(serial => serial.bytes + "\n") + page_end_line(page.has_more, page.end)
+
   var output = ""
   for serial in page.serials { output.add("{serial}\n") }
   output.add(format_page_end(page.has_more, page.end))
@@ -118,13 +121,19 @@ fn format_page(page: Page) -> Text {
 }
 
 fn format_queue_page(page: QueuePage) -> Text {
-  var output = ""
-  for due in page.dues {
-    output.add("DUE {due.burn_in.serial} {due.burn_in.number} {format_citation(due.failure)}\n")
-  }
+  claim result == page.dues.flat_map(due_line) + page_end_line(page.has_more, page.end)
+  claim result.size > 0 and result[0] is 'D' | 'M' | 'E'
 
+  var output = ""
+  for due in page.dues { output.add(format_due(due)) }
   output.add(format_page_end(page.has_more, page.end))
   output
+}
+
+fn format_due(due: Due) -> Text {
+  claim result == due_line(due)
+
+  "DUE {due.burn_in.serial} {due.burn_in.number} {format_citation(due.failure)}\n"
 }
 
 fn format_page_end(has_more: Bool, end: Int) -> Text {

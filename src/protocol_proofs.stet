@@ -119,6 +119,10 @@ spec fn verdict_line(verdict: Verdict) -> [u8] {
   }
 }
 
+spec fn due_line(due: Due) -> [u8] {
+  citation_line("DUE " + due.burn_in.serial + " " + signed_decimal(due.burn_in.number), due.failure)
+}
+
 spec fn page_end_line(has_more: Bool, end: Int) -> [u8] {
   (if has_more { "MORE " } else { "END " }) + signed_decimal(end) + "\n"
 }
@@ -133,11 +137,6 @@ spec fn reply_bytes(reply: Reply) -> [u8] {
     :status(current, verdict) => "BURNIN " + signed_decimal(current) + " " + verdict_line(verdict)
     :rework(page) =>
       page.serials.flat_map(serial => serial.bytes + "\n") + page_end_line(page.has_more, page.end)
-    :queue(page) => page.dues.flat_map(due => {
-      citation_line(
-        "DUE " + due.burn_in.serial + " " + signed_decimal(due.burn_in.number),
-        due.failure,
-      )
-    }) + page_end_line(page.has_more, page.end)
+    :queue(page) => page.dues.flat_map(due_line) + page_end_line(page.has_more, page.end)
   }
 }

@@ -85,6 +85,15 @@ spec fn Book.holds_first_rows(self, book: Book, count: Int) -> Bool {
     and @first_passes.entry_list() == passes[..max(count - passes_start, 0)]
 }
 
+spec fn Book.has_distinct_failure_numbers(self) -> Bool {
+  failures = @first_failures.entry_list()
+  every later in 0..failures.size {
+    every earlier in 0..later {
+      failures[earlier].value.number != failures[later].value.number
+    }
+  }
+}
+
 // Saves a Book and loads it, as the engine does. Nothing calls this, but a claim can't edit a Book.
 pub fn reloaded(book: Book) -> Book {
   // `identical` compares the order of a Map too, which is the order of the rework list.
@@ -99,11 +108,14 @@ pub fn reloaded(book: Book) -> Book {
   var loaded = Book.new(), count = 0
   book.each_row(row => {
     invariant loaded.holds_first_rows(book, count)
+    invariant if book.has_distinct_failure_numbers() { loaded.has_right_queue() }
 
     loaded.restore(row)
     count += 1
   })
 
+  prove identical(loaded.first_failures, book.first_failures)
+  prove identical(loaded.rework, book.rework)
   loaded
 }
 

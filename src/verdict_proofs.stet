@@ -8,13 +8,9 @@ pub spec data History { results: List<Report>, openings: List<Retest> }
 
 pub spec fn no_history() -> History { History { results: [], openings: [] } }
 
-spec fn openers_of(openings: [Retest], serial: Serial) -> [Name] {
-  openings.filter(opening => opening.burn_in.serial == serial).map(opening => opening.technician)
-}
-
 // Burn-in 1 is always open, and each opening adds the next.
 pub spec fn History.current_number(self, serial: Serial) -> Int {
-  1 + openers_of(@openings, serial).size
+  1 + @openings.count(opening => opening.burn_in.serial == serial)
 }
 
 pub spec fn History.is_open(self, burn_in: BurnIn) -> Bool {
@@ -142,7 +138,18 @@ pub spec fn is_right_page(page: Page, history: [Report], skip: Size) -> Bool {
 
 // The whole list that `rework_page` gives a part of.
 spec fn Book.rework_list(self) -> [Serial] {
-  @rework.map(index => @first_failures.entry_list()[index].key.serial)
+  first_burn_ins(@first_failures.keys()).map(burn_in => burn_in.serial)
+}
+
+spec fn first_burn_ins(burn_ins: [BurnIn]) -> [BurnIn] {
+  burn_ins.filter(burn_in => burn_in.number == 1)
+}
+
+spec fn indexes_first_burn_ins(indexes: [FailureIndex], burn_ins: [BurnIn]) -> Bool {
+  firsts = first_burn_ins(burn_ins)
+  indexes.size == firsts.size and every position, index in indexes {
+    index < burn_ins.size and burn_ins[index] == firsts[position]
+  }
 }
 
 pub proof fn rework_list_has_each_failed_server_once(book: Book, serial: Serial, plan: Plan) {
@@ -171,11 +178,42 @@ pub spec fn is_right_queue_page(page: QueuePage, history: History, after: Size) 
     and page.has_more == any due: Due { history.is_due(due) and due.failure.number > page.end }
 }
 
+// Whatever the results and retests, the queue agrees with STATUS about who has failed.
+pub proof fn due_servers_are_those_that_failed(book: Book, history: History, due: Due, plan: Plan) {
+  require book.summarizes(history)
+
+  current = book.current_burn_in(due.burn_in.serial)
+  claim history.is_due(due)
+    == (due.burn_in == current and book.verdict(current, plan) == :failed(due.failure))
+}
+
+// A server keeps its place in the queue until its next burn-in opens.
+pub proof fn due_server_keeps_its_place(
+  history: History,
+  due: Due,
+  report: Report,
+  retest: Retest,
+) {
+  require history.is_due(due)
+
+  claim history.after_report(report).is_due(due)
+  claim history.after_retest(retest).is_due(due)
+    == (retest.burn_in.serial != due.burn_in.serial
+      or retest.burn_in.number != due.burn_in.number + 1)
+}
+
+// So a reader misses no server that stays: each page lists it, or leaves it to a later one.
+pub proof fn paging_skips_no_server(page: QueuePage, history: History, after: Size, due: Due) {
+  require is_right_queue_page(page, history, after), history.is_due(due), due.failure.number > after
+
+  claim page.dues.has(due) or (page.has_more and after < page.end < due.failure.number)
+}
+
 // ## How a Book relates to its history
 
 pub spec fn Book.summarizes(self, history: History) -> Bool {
   @holds_firsts(history.results)
-    and @holds_openings(history.openings)
+    and holds_openings(@openers, history)
     and history.is_possible()
     and @has_right_queue()
 }
@@ -205,10 +243,18 @@ spec fn History.is_possible(self) -> Bool {
   }
 }
 
-spec fn Book.holds_openings(self, openings: [Retest]) -> Bool {
-  every serial: Serial {
-    (@openers.get(serial) else []) == openers_of(openings, serial)
-  }
+spec fn holds_openings(openers: Map<Serial, Openers>, history: History) -> Bool {
+  (every serial: Serial {
+    1 + (openers.get(serial)?.size else 0) == history.current_number(serial)
+  })
+    and every burn_in: BurnIn {
+      history.opener(burn_in)
+        == if openers.get(burn_in.serial) is some(names) {
+          names.get(burn_in.number - 2)
+        } else {
+          none
+        }
+    }
 }
 
 // Whether the Book holds just the firsts among these results.
@@ -232,4 +278,161 @@ spec fn Book.has_first_by(self, report: Report, number: Int) -> Bool {
   }
 
   first is some(citation) and citation.number <= number
+}
+
+// ## Why recording a result keeps that relation
+
+// Whether this Book is `before` with a failure, which it keeps if it's the burn-in's first.
+spec fn Book.has_added_failure(self, before: Book, burn_in: BurnIn, citation: Citation) -> Bool {
+  is_first = not before.first_failures.has(burn_in)
+  is_number_new = every _, earlier in before.first_failures { earlier.number != citation.number }
+  (every other: BurnIn {
+    @first_failures.get(other)
+      == if is_first and other == burn_in {
+        some(citation)
+      } else {
+        before.first_failures.get(other)
+      }
+  })
+    and @rework_list()
+      == before.rework_list()
+        + (if is_first and burn_in.number == 1 { [burn_in.serial] } else { [] })
+    and if before.has_right_queue() and is_number_new { @has_right_queue() }
+}
+
+spec fn Book.has_recorded(self, before: Book, report: Report) -> Bool {
+  citation = Citation { number: @result_count, test_name: report.test_name, node: report.node }
+  key = (report.burn_in(), report.test_name)
+  @result_count == before.result_count + 1
+    and identical(@openers, before.openers)
+    and match report.outcome {
+      :failed => identical(@first_passes, before.first_passes)
+        and @has_added_failure(before, report.burn_in(), citation)
+      :passed => identical(@first_failures, before.first_failures)
+        and identical(@queue, before.queue)
+        and every other: (BurnIn, Name) {
+          @first_passes.get(other)
+            == if other == key and not before.first_passes.has(key) {
+              some(citation)
+            } else {
+              before.first_passes.get(other)
+            }
+        }
+    }
+}
+
+proof fn recording_extends_history(before: Book, after: Book, history: History, report: Report) {
+  require before.summarizes(history),
+    before.is_open(report.burn_in()),
+    after.has_recorded(before, report)
+
+  claim after.summarizes(history.after_report(report))
+
+  next = history.after_report(report)
+  prove next.results == history.results + [report] and next.openings == history.openings
+  prove after.rework_list() == failed_in_order(next.results) by {
+    listed_before(before, history, report.burn_in())
+  }
+
+  prove every index in 0..next.results.size { after.has_first_by(next.results[index], index + 1) }
+  prove after.holds_firsts(next.results)
+  prove holds_openings(after.openers, next)
+  prove next.is_possible()
+  prove after.has_right_queue()
+}
+
+proof fn same_firsts_give_same_verdict(book: Book, other: Book, burn_in: BurnIn, plan: Plan) {
+  require book.first_failures.get(burn_in) == other.first_failures.get(burn_in)
+  require every name in plan {
+    book.first_passes.get((burn_in, name)) == other.first_passes.get((burn_in, name))
+  }
+
+  claim book.verdict(burn_in, plan) == other.verdict(burn_in, plan)
+
+  filter_same(
+    plan,
+    name => not book.first_passes.has((burn_in, name)),
+    name => not other.first_passes.has((burn_in, name)),
+  )
+}
+
+// A server is on the rework list by the time that a later burn-in is open.
+proof fn listed_before(book: Book, history: History, burn_in: BurnIn) {
+  require book.summarizes(history), book.is_open(burn_in)
+
+  claim failed_in_order(history.results).has(burn_in.serial)
+    == (burn_in.number > 1 or book.first_failures.has(burn_in))
+
+  first = BurnIn { serial: burn_in.serial, number: 1 }
+  prove book.rework_list().has(burn_in.serial) == book.first_failures.has(first)
+  prove if burn_in.number > 1 { has_failed(history.results, history.results.size, first) }
+}
+
+// ## Why a page of the queue is right
+
+spec fn Book.is_failure_at(self, due: Due, index: Int) -> Bool {
+  @first_failures.entry_list().get(index) is some(failure)
+    and due.burn_in == failure.key
+    and due.failure == failure.value
+}
+
+// Whether the page has the first of the queue's entries that are numbered above `after`.
+spec fn Book.is_start_of_queue_above(self, page: QueuePage, after: Int) -> Bool {
+  entries = sorted.entries_above(@queue.entries(), after)
+  page.dues.size == min(entries.size, 1_000)
+    and page.has_more == (entries.size > 1_000)
+    and page.end == (if page.dues.is_empty() { after } else { entries[page.dues.size - 1].key })
+    and every index, due in page.dues { @is_failure_at(due, entries[index].value) }
+}
+
+proof fn due_is_queued(book: Book, history: History, due: Due) {
+  require book.summarizes(history)
+
+  claim history.is_due(due) == any entry in book.queue.entries() {
+    entry.key == due.failure.number and book.is_failure_at(due, entry.value)
+  }
+
+  if history.is_due(due) {
+    prove book.has_first_by(history.results[due.failure.number - 1], due.failure.number)
+    prove book.first_failures.get(due.burn_in) == due.failure
+    prove any index in 0..book.first_failures.size { book.is_failure_at(due, index) }
+    prove book.queue.get(due.failure.number) is some(index) and book.is_failure_at(due, index)
+  }
+}
+
+proof fn queue_page_is_right(book: Book, history: History, after: Size, page: QueuePage) {
+  require book.summarizes(history), book.is_start_of_queue_above(page, after)
+
+  claim is_right_queue_page(page, history, after)
+
+  all = book.queue.entries()
+  entries = sorted.entries_above(all, Int(after))
+  book.queue.is_ascending_when_valid()
+  sorted.ranges_split_at_key(all, sorted.WrappedKey { key: Int(after) })
+  prove every later in 0..entries.size {
+    every earlier in 0..later { entries[earlier].key < entries[later].key }
+  }
+
+  prove every entry in entries { entry.key > after and all.has(entry) }
+  prove every entry in all {
+    if entry.key > after { entries.has(entry) }
+  }
+
+  prove every index, due in page.dues { due.failure.number == entries[index].key }
+  prove every due in page.dues { history.is_due(due) } by { due_is_queued(book, history, due) }
+  prove every due: Due {
+    if history.is_due(due) and due.failure.number > after {
+      any entry in entries {
+        entry.key == due.failure.number and book.is_failure_at(due, entry.value)
+      }
+    }
+  } by {
+    due_is_queued(book, history, due)
+  }
+
+  if page.has_more {
+    next = book.due_at(entries[1_000].value)
+    due_is_queued(book, history, next)
+    prove history.is_due(next) and next.failure.number > page.end
+  }
 }

@@ -44,8 +44,7 @@ pub type Book {
 }
   claim @queue.is_valid()
   claim every entry in @queue.entries() { entry.value < @first_failures.size }
-  claim @rework == range_list(0, @first_failures.size)
-    .filter(index => @first_failures.entry_list()[index].key.number == 1)
+  claim indexes_first_burn_ins(@rework, @first_failures.keys())
 
 pub fn Book.new() -> Book {
   claim result.summarizes(no_history())
@@ -54,10 +53,6 @@ pub fn Book.new() -> Book {
 }
 
 pub fn Book.current_number(self, serial: Serial) -> BurnInNumber {
-  claim every history: History {
-    if @summarizes(history) { result == history.current_number(serial) }
-  }
-
   if @openers.get(serial) is some(names) { 1 + names.size } else { 1 }
 }
 
@@ -77,6 +72,19 @@ pub fn Book.record(edit self, report: Report) -> Int {
     if (old self).summarizes(history) {
       @summarizes(history.after_report(report)) and result == history.results.size + 1
     }
+  } by {
+    recording_extends_history(old self, self, history, report)
+  }
+
+  // A result belongs to its own burn-in alone.
+  claim every burn_in: BurnIn {
+    every plan: Plan {
+      if burn_in != report.burn_in() {
+        @verdict(burn_in, plan) == (old self).verdict(burn_in, plan)
+      }
+    }
+  } by {
+    same_firsts_give_same_verdict(self, old self, burn_in, plan)
   }
 
   // A failed burn-in never ships a server, and its verdict goes on citing the same result.
@@ -101,7 +109,9 @@ pub fn Book.record(edit self, report: Report) -> Int {
   @result_count
 }
 
-fn Book.add_failure(edit self, take burn_in: BurnIn, take citation: Citation) {
+fn Book.add_failure(edit self, burn_in: BurnIn, citation: Citation) {
+  claim @has_added_failure(old self, burn_in, citation)
+
   if @first_failures.has(burn_in) { return }
 
   index = @first_failures.size
@@ -122,6 +132,19 @@ pub fn Book.retest(edit self, retest: Retest) {
   }
 
   claim @rework_list() == (old self).rework_list()
+
+  // Only a failure lets a server start again, and then it has every test still to pass.
+  claim every burn_in: BurnIn {
+    if @is_open(burn_in) != (old self).is_open(burn_in) {
+      burn_in == retest.burn_in
+        and @first_failures.has(BurnIn { ..burn_in, number: burn_in.number - 1 })
+        and every history: History {
+          every plan: Plan {
+            if (old self).summarizes(history) { @verdict(burn_in, plan) == :pending(plan) }
+          }
+        }
+    }
+  }
 
   current = @current_burn_in(retest.burn_in.serial)
   if retest.burn_in.number != current.number + 1 { return }
@@ -180,20 +203,31 @@ pub fn Book.rework_page(self, skip: Size) -> Page {
 // Lists the servers whose current burn-in was failed by a result that's numbered above `after`.
 pub fn Book.queue_page(self, after: Size) -> QueuePage {
   claim never panics
+  claim @is_start_of_queue_above(result, after)
   claim every history: History {
     if @summarizes(history) { is_right_queue_page(result, history, after) }
+  } by {
+    queue_page_is_right(self, history, after, result)
   }
 
   var dues = List<Due>(), end: Int = after
+  spec entries = sorted.entries_above(@queue.entries(), Int(after))
   for entry in @queue.iter().greater_than(after) {
-    if dues.size == page_size { return QueuePage { dues, end, has_more: true } }
-    dues.push(Due {
-      burn_in: @first_failures.key_at(entry.value),
-      failure: @first_failures.value_at(entry.value),
-    })
+    invariant _rest.is_valid()
+      and dues.size <= page_size
+      and dues.size <= entries.size
+      and _rest.remaining() == entries[dues.size..]
+    invariant every index, due in dues { @is_failure_at(due, entries[index].value) }
+    invariant end == if dues.is_empty() { after } else { entries[dues.size - 1].key }
 
+    if dues.size == page_size { return QueuePage { dues, end, has_more: true } }
+    dues.push(@due_at(entry.value))
     end = entry.key
   }
 
   QueuePage { dues, end, has_more: false }
+}
+
+fn Book.due_at(self, index: FailureIndex) -> Due {
+  Due { burn_in: @first_failures.key_at(index), failure: @first_failures.value_at(index) }
 }
