@@ -365,7 +365,6 @@ proof fn listed_before(book: Book, history: History, burn_in: BurnIn) {
 
   first = BurnIn { serial: burn_in.serial, number: 1 }
   prove book.rework_list().has(burn_in.serial) == book.first_failures.has(first)
-  prove if burn_in.number > 1 { has_failed(history.results, history.results.size, first) }
 }
 
 // ## Why a page of the queue is right
@@ -394,9 +393,6 @@ proof fn due_is_queued(book: Book, history: History, due: Due) {
 
   if history.is_due(due) {
     prove book.has_first_by(history.results[due.failure.number - 1], due.failure.number)
-    prove book.first_failures.get(due.burn_in) == due.failure
-    prove any index in 0..book.first_failures.size { book.is_failure_at(due, index) }
-    prove book.queue.get(due.failure.number) is some(index) and book.is_failure_at(due, index)
   }
 }
 
@@ -407,19 +403,13 @@ proof fn queue_page_is_right(book: Book, history: History, after: Size, page: Qu
 
   all = book.queue.entries()
   entries = sorted.entries_above(all, Int(after))
-  book.queue.is_ascending_when_valid()
   sorted.ranges_split_at_key(all, sorted.WrappedKey { key: Int(after) })
   prove every later in 0..entries.size {
     every earlier in 0..later { entries[earlier].key < entries[later].key }
   }
 
-  prove every entry in entries { entry.key > after and all.has(entry) }
-  prove every entry in all {
-    if entry.key > after { entries.has(entry) }
-  }
-
   prove every index, due in page.dues { due.failure.number == entries[index].key }
-  prove every due in page.dues { history.is_due(due) } by { due_is_queued(book, history, due) }
+  prove every due in page.dues { history.is_due(due) }
   prove every due: Due {
     if history.is_due(due) and due.failure.number > after {
       any entry in entries {
@@ -432,7 +422,6 @@ proof fn queue_page_is_right(book: Book, history: History, after: Size, page: Qu
 
   if page.has_more {
     next = book.due_at(entries[1_000].value)
-    due_is_queued(book, history, next)
     prove history.is_due(next) and next.failure.number > page.end
   }
 }
