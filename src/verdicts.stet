@@ -1,6 +1,6 @@
 // The open burn-ins, and the results that can decide their verdicts. Nothing here waits, and no
 // other module can change them.
-part snapshots, verdict_proofs
+part snapshots, verdict_lemmas, verdict_proofs
 
 import bytes { Bytes }
 import sorted { SortedMap }
