@@ -191,13 +191,16 @@ table OldData    | hex: Str           | file_number: Int | is_log: Bool {
   log            | log_hex            | 0                | true
 }
 
+fn write_old_data(hex: Str, file_number: Int) {
+  saved = codec.from_hex(hex.replace("\n", "")) else panic("it's hex")
+  write_file("data/state_machine.{file_number}", saved)
+  write_file("data/state_machine.{1 - file_number}", "\n{"-".repeat(62)}\n")
+}
+
 test "an earlier build's data is loaded as burn-in 1, and saved again in this build's rows" {
   old_data = each(OldData.all)
   scenarios.run(main.main, autostart: false, () => {
-    saved = codec.from_hex(old_data.hex.replace("\n", "")) else panic("it's hex")
-    write_file("data/state_machine.{old_data.file_number}", saved)
-    write_file("data/state_machine.{1 - old_data.file_number}", "\n{"-".repeat(62)}\n")
-
+    write_old_data(old_data.hex, old_data.file_number)
     for number in 6..=7 {
       var settings = arguments("memory,disk")
       if old_data.is_log and number == 6 { settings.insert(0, "DATA_NEW_RULES=1") }
@@ -210,5 +213,45 @@ test "an earlier build's data is loaded as burn-in 1, and saved again in this bu
 
     expect send("ann", "RETEST BROKEN 2 ann\nQUEUE\n")
       == "OPENED 2 ann\nDUE ALSO 1 2 fan b\nEND 2\n"
+  })
+}
+
+// What the last build without `CLEAR` left after six results and two retests, when it was stopped
+// cleanly.
+const retests_snapshot_hex: Str = """
+  0a0a0a0a0a0a0a0a0a0a0a0a0a0a0a0a0a0a0a0a0a0a0a0a0a0a0a0a0a0a0a0a0a0a0a0a0a0a0a0a0a0a0a0a0a0a0a
+  333430313338353135202332203239320a0a3136383330343432333920302052c197b506c2ce3a4546495845446143
+  616e6ec2ce3a434241446143626f62c25c1a45464958454483766b0d88ccff03446469736b4161c25c1a4342414483
+  766b0d88ccff054366616e4161c2e4ae82b416766b434241440283766b0d88ccff064366616e4162c3278444474f4f
+  44446469736b83766b0d88ccff01446469736b4161c3278444474f4f44466d656d6f727983766b0d88ccff02466d65
+  6d6f72794161c33dea82b416766b45464958454402446469736b83766b0d88ccff04446469736b41620a0a32313834
+  3231333439362031200a
+  """
+
+// The same when it was killed.
+const retests_log_hex: Str = """
+  0a323138343231333439362031200a0a3534383930393632372031352052c197b5000a0a3231323634303338343120
+  333520546275696c64035837dc057277400a0a3430373331303636373420333520438200007e3c0269c1502d85b416
+  432b08810d88ccff44474f4f4401c0a5e6446469736b4161c1502d85b416432b08810d88ccff44474f4f4401c0a5e6
+  466d656d6f72794161c1502d85b416432b08810d88ccff45464958454401c0182f446469736b4161c100e682206d5e
+  cb830000b416766b024546495845440243616e6ec1502d85b416432b08810d88ccff45464958454402c0a5e6446469
+  736b4162c12d8dc1a4cd454649584544c1502d85b416432b08810d88ccff4342414401c0182f4366616e4161c100e6
+  82206d5ecb830000b416766b02434241440243626f62c1502d85b416432b08810d88ccff4342414402c0182f436661
+  6e41620a
+  """
+
+test "an earlier build's retests are loaded" {
+  scenarios.run(main.main, autostart: false, () => {
+    if each(true, false) {
+      write_old_data(retests_snapshot_hex, 1)
+      start(arguments("memory,disk"))
+    } else {
+      write_old_data(retests_log_hex, 0)
+      start(["DATA_NEW_RULES=1"] + arguments("memory,disk"))
+    }
+
+    expect send("a", "STATUS GOOD\nSTATUS FIXED\nRETEST FIXED 2 bob\n")
+      == "BURNIN 1 PASSED 2 memory a\nBURNIN 2 PENDING memory\nOPENED 2 ann\n"
+    expect send("a", "QUEUE\nREWORK\n") == "DUE BAD 2 6 fan b\nEND 6\nFIXED\nBAD\nEND 2\n"
   })
 }
