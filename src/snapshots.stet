@@ -10,6 +10,7 @@ pub type Row =
   | openers(serial: Serial, names: Openers)
   | later_failure(burn_in: BurnIn, citation: Citation)
   | later_pass(burn_in: BurnIn, test_name: Name, citation: Citation)
+  | cleared_at(burn_in: BurnIn, result_count: Int)
 
 pub Row is Bytes
 
@@ -42,6 +43,8 @@ pub Book is InRows {
     for (burn_in, test_name), citation in @first_passes {
       save(pass_row(burn_in, test_name, citation))
     }
+
+    for burn_in, count in @cleared_at { save(:cleared_at(burn_in, count)) }
   }
 
   fn restore(edit self, row: Row) {
@@ -53,6 +56,7 @@ pub Book is InRows {
       :openers(serial, names) => @openers[serial] = names
       :later_failure(burn_in, citation) => @add_failure(burn_in, citation)
       :later_pass(burn_in, test_name, citation) => @first_passes[(burn_in, test_name)] = citation
+      :cleared_at(burn_in, count) => @cleared_at[burn_in] = count
     }
   }
 

@@ -36,6 +36,9 @@ pub type Book {
   result_count: Int = 0,
   first_failures: Map<BurnIn, Citation> = Map(),
   first_passes: Map<(BurnIn, Name), Citation> = Map(),
+  // The result count when a burn-in was last cleared. Its passes up to that number don't count.
+  // Each stays in `first_passes` until a new pass replaces it, so nothing has to search for them.
+  cleared_at: Map<BurnIn, Int> = Map(),
   openers: Map<Serial, Openers> = Map(),
   // The failures of burn-in 1. Every server that ever failed has just one of those.
   rework: List<FailureIndex> = [],
@@ -103,7 +106,7 @@ pub fn Book.record(edit self, report: Report) -> Int {
   citation = Citation { number: @result_count, test_name: report.test_name, node: report.node }
   match report.outcome {
     :failed => @add_failure(report.burn_in(), citation)
-    :passed => _ = @first_passes.get_or_insert((report.burn_in(), report.test_name), citation)
+    :passed => @add_pass(report.burn_in(), citation)
   }
 
   @result_count
@@ -118,6 +121,22 @@ fn Book.add_failure(edit self, burn_in: BurnIn, citation: Citation) {
   if burn_in.number == @current_number(burn_in.serial) { _ = @queue.put(citation.number, index) }
   if burn_in.number == 1 { @rework.push(index) }
   @first_failures[burn_in] = citation
+}
+
+fn Book.add_pass(edit self, burn_in: BurnIn, citation: Citation) {
+  cleared_at = @last_cleared_at(burn_in)
+  edit first = @first_passes.get_or_insert((burn_in, citation.test_name), citation)
+  if first.number <= cleared_at { first = citation }
+}
+
+fn Book.last_cleared_at(self, burn_in: BurnIn) -> Int { @cleared_at.get(burn_in) else 0 }
+
+// Starts a burn-in over. Returns false if it isn't open, or if it has failed, since that's final.
+pub fn Book.clear(edit self, burn_in: BurnIn) -> Bool {
+  if not @is_open(burn_in) or @first_failures.has(burn_in) { return false }
+
+  @cleared_at[burn_in] = @result_count
+  true
 }
 
 // Opens the burn-in if the one before it is current and has failed, and otherwise does nothing.
@@ -171,11 +190,16 @@ pub fn Book.verdict(self, burn_in: BurnIn, plan: Plan) -> Verdict {
 
   if @first_failures.get(burn_in) is some(failure) { return :failed(failure) }
 
-  missing = plan.filter(test_name => not @first_passes.has((burn_in, test_name)))
+  cleared_at = @last_cleared_at(burn_in)
+  missing = plan.filter(test_name => not @has_pass_after(cleared_at, burn_in, test_name))
   if not missing.is_empty() { return :pending(missing) }
 
   passes = plan.map(test_name => @first_passes[(burn_in, test_name)])
   :passed(passes.max_by(pass => pass.number) else panic("a plan has at least one test"))
+}
+
+fn Book.has_pass_after(self, number: Int, burn_in: BurnIn, test_name: Name) -> Bool {
+  @first_passes.get((burn_in, test_name)) is some(pass) and pass.number > number
 }
 
 // Lists the failed servers after the first `skip`, in the order in which they failed.

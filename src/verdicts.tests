@@ -2,13 +2,16 @@ const usual_plan: Plan = ["memory", "disk"]
 
 fn first(serial: Serial) -> BurnIn { BurnIn { serial, number: 1 } }
 
-// The Book after these results for the server S1.
+// Records these results for the server S1.
+fn Book.record_all(edit self, outcomes: [(Name, Outcome)]) {
+  for (test_name, outcome) in outcomes {
+    _ = @record(Report { serial: "S1", test_name, outcome, node: "a" })
+  }
+}
+
 fn book_of(outcomes: [(Name, Outcome)]) -> Book {
   var book = Book.new()
-  for (test_name, outcome) in outcomes {
-    _ = book.record(Report { serial: "S1", test_name, outcome, node: "a" })
-  }
-
+  book.record_all(outcomes)
   book
 }
 
@@ -38,4 +41,26 @@ test "a server is judged by the plan in force" {
   book = book_of([("memory", :passed), ("fan", :passed), ("disk", :passed)])
   expect book.verdict(first("S1"), ["memory", "disk", "thermal"]) == :pending(["thermal"])
   expect book.verdict(first("S1"), ["memory", "fan"]) is :passed(Citation { number: 2, .. })
+}
+
+test "a cleared burn-in has every test missing, even one that wasn't required then" {
+  var book = book_of([("memory", :passed), ("disk", :passed), ("fan", :passed)])
+  expect book.clear(first("S1"))
+  if each(true, false) { book = reloaded(book) }
+  expect book.verdict(first("S1"), usual_plan) == :pending(["memory", "disk"])
+  expect book.verdict(first("S1"), ["fan"]) == :pending(["fan"])
+}
+
+test "a cleared burn-in cites the first of its new passes to complete it" {
+  var book = book_of([("memory", :passed), ("disk", :passed)])
+  expect book.clear(first("S1"))
+  book.record_all([("disk", :passed), ("memory", :passed), ("disk", :passed), ("memory", :passed)])
+  expect book.verdict(first("S1"), usual_plan)
+    == :passed(Citation { number: 4, test_name: "memory", node: "a" })
+}
+
+test "a burn-in that has failed or isn't open can't be cleared" {
+  var book = book_of([("disk", :failed)])
+  expect not book.clear(BurnIn { serial: "S1", number: each(1, 2) })
+  expect book.verdict(first("S1"), usual_plan) is :failed(Citation { number: 1, .. })
 }
