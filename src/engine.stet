@@ -1,5 +1,5 @@
-// Keeps the Book on disk as a log of results and retests. One task runs all requests, one at a
-// time, and none is answered until everything that it saw has been saved.
+// Keeps the Book on disk as a log of results, retests and clearings. One task runs all requests,
+// one at a time, and none is answered until everything that it saw has been saved.
 part engine_proofs
 
 import bytes { Bytes }
@@ -12,13 +12,14 @@ import ./verdicts { Book, History, Page, Plan, QueuePage, Verdict }
 pub data Refusal {}
 
 pub type Query = verdict(BurnIn) | status(Serial) | rework(skip: Size) | queue(after: Size)
-pub type Request = report(Report) | retest(Retest) | query(Query)
+pub type Request = report(Report) | retest(Retest) | clear(BurnIn) | query(Query)
 
 pub type Reply =
   | saved(number: Int)
   // The result's burn-in isn't open. The rest of its Batch isn't run, and gets no replies.
   | unopened
   | opened(number: BurnInNumber, technician: Name)
+  | cleared(number: BurnInNumber)
   | refused(current: BurnInNumber)
   | verdict(Verdict)
   | status(current: BurnInNumber, verdict: Verdict)
@@ -76,12 +77,17 @@ fn run_retest(edit book: Book, retest: Retest) -> Reply {
   }
 }
 
+fn run_clear(edit book: Book, burn_in: BurnIn) -> Reply {
+  if book.clear(burn_in) { return :cleared(burn_in.number) }
+  :refused(book.current_number(burn_in.serial))
+}
+
 fn execute(edit book: Book, plan: Plan, batch: Batch) -> List<Reply> {
   claim follows_history(old book, book, batch.requests, result, plan)
 
   var replies = List<Reply>()
   for index, request in batch.requests {
-    // Each request sees the results and openings that came before it in the batch.
+    // Each request sees the results, openings and clearings that came before it in the batch.
     invariant follows_history(old book, book, batch.requests[..index], replies, plan)
     invariant not replies.has(:unopened)
 
@@ -89,6 +95,7 @@ fn execute(edit book: Book, plan: Plan, batch: Batch) -> List<Reply> {
       :report(report) if book.is_open(report.burn_in()) => :saved(book.record(report))
       :report(_) => :unopened
       :retest(retest) => run_retest(edit book, retest)
+      :clear(burn_in) => run_clear(edit book, burn_in)
       :query(query) => answer(book, plan, query)
     })
 

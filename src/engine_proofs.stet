@@ -8,6 +8,7 @@ spec fn extended(history: History, requests: [Request]) -> History {
   match last {
     :report(report) => earlier.after_report(report)
     :retest(retest) => earlier.after_retest(retest)
+    :clear(burn_in) => earlier.after_clear(burn_in)
     :query(_) => earlier
   }
 }
@@ -39,6 +40,8 @@ spec fn is_right_reply(reply: Reply, request: Request, history: History, plan: P
       some(technician) => reply == :opened(retest.burn_in.number, technician)
       none => is_refusal(reply, retest.burn_in, history)
     }
+    :clear(burn_in) if history.can_clear(burn_in) => reply == :cleared(burn_in.number)
+    :clear(burn_in) => is_refusal(reply, burn_in, history)
     :query(query) => is_right_answer(reply, query, history, plan)
   }
 }

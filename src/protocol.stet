@@ -34,6 +34,7 @@ pub fn parse(line: [u8]) -> Request? {
       burn_in: try parse_burn_in(serial, try parse_burn_in_number(number)),
       technician: try Name.of(technician),
     })
+    ["CLEAR", serial, number] => :clear(try parse_burn_in(serial, try parse_burn_in_number(number)))
     ["VERDICT", serial] => :query(:verdict(try parse_burn_in(serial, 1)))
     ["VERDICT", serial, number] =>
       :query(:verdict(try parse_burn_in(serial, try parse_burn_in_number(number))))
@@ -89,6 +90,7 @@ pub fn format(reply: Reply) -> Text {
     :saved(number) => "OK {number}\n"
     :unopened => "ERR unopened\n"
     :opened(number, technician) => "OPENED {number} {technician}\n"
+    :cleared(number) => "CLEARED {number}\n"
     :refused(current) => "REFUSED {current}\n"
     :verdict(verdict) => format_verdict(verdict)
     :status(current, verdict) => "BURNIN {current} {format_verdict(verdict)}"

@@ -13,6 +13,7 @@ test "a name has 1 to 64 printable ASCII characters" {
   expect parse("RESULT S1 disk PASS {name}") is none
   expect parse("RETEST {name} 2 ann") is none
   expect parse("RETEST S1 2 {name}") is none
+  expect parse("CLEAR {name} 1") is none
 }
 
 test "a burn-in number is digits with a value from 1 to 999" {
@@ -27,6 +28,7 @@ test "any other burn-in number makes a bad line" {
   expect parse("RESULT S1 disk PASS a {word}") is none
   expect parse("VERDICT S1 {word}") is none
   expect parse("RETEST S1 {word} ann") is none
+  expect parse("CLEAR S1 {word}") is none
 }
 
 expect parse("RESULT S1 disk pass a") is none

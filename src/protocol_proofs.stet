@@ -27,6 +27,8 @@ spec fn is_request(words: [List<u8>]) -> Bool {
       and is_name(words[4])
   } else if verb == "RETEST" {
     words.size == 4 and is_name(words[1]) and is_burn_in_number(words[2]) and is_name(words[3])
+  } else if verb == "CLEAR" {
+    words.size == 3 and is_name(words[1]) and is_burn_in_number(words[2])
   } else if verb == "VERDICT" {
     ends_with_optional_number(words, 2) and is_name(words[1])
   } else if verb == "STATUS" {
@@ -66,6 +68,10 @@ spec fn spells_request(words: [List<u8>], request: Request) -> Bool {
       and is_in_capitals(retest.burn_in.serial, serial)
       and digits.parse_digits(10) == retest.burn_in.number
       and retest.technician == technician
+    :clear(burn_in) => words is [verb, serial, digits]
+      and verb == "CLEAR"
+      and is_in_capitals(burn_in.serial, serial)
+      and digits.parse_digits(10) == burn_in.number
     :query(:verdict(burn_in)) => words is [verb, serial, ..]
       and verb == "VERDICT"
       and is_in_capitals(burn_in.serial, serial)
@@ -85,7 +91,7 @@ spec fn server_in(request: Request?) -> Serial? {
   match request {
     some(:report(report)) => report.serial
     some(:retest(retest)) => retest.burn_in.serial
-    some(:query(:verdict(burn_in))) => burn_in.serial
+    some(:clear(burn_in) | :query(:verdict(burn_in))) => burn_in.serial
     some(:query(:status(serial))) => serial
     some(:query(:rework(_) | :queue(_))) | none => none
   }
@@ -132,6 +138,7 @@ spec fn reply_bytes(reply: Reply) -> [u8] {
     :saved(number) => "OK " + signed_decimal(number) + "\n"
     :unopened => "ERR unopened\n"
     :opened(number, technician) => "OPENED " + signed_decimal(number) + " " + technician + "\n"
+    :cleared(number) => "CLEARED " + signed_decimal(number) + "\n"
     :refused(current) => "REFUSED " + signed_decimal(current) + "\n"
     :verdict(verdict) => verdict_line(verdict)
     :status(current, verdict) => "BURNIN " + signed_decimal(current) + " " + verdict_line(verdict)

@@ -1,14 +1,9 @@
 // The cases of the ticket that added retests, in its order. Its case 8 is the test of the queue's
 // pages in retests.tests.
 import server/scenarios { close, write_bytes }
-import ./scenes { Stop, restart, send, with_server }
+import ./scenes { Stop, expect_exchange, restart, send, with_server }
 
 with scenarios
-
-// A slash separates the lines of the reply.
-fn expect_exchange(request: Str, reply: Str) {
-  expect send("first", "{request}\n") == "{reply.replace(" / ", "\n")}\n"
-}
 
 fn first_burn_in() {
   expect_exchange("RESULT SN1 memory PASS r1", "OK 1")

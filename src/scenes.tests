@@ -18,6 +18,11 @@ pub fn send(connection: Str, text: Str) -> Text {
   write_bytes(connection, text, 10s).bytes().utf8_lossy()
 }
 
+// One line of a ticket's case, on the connection "first". A slash separates the reply's lines.
+pub fn expect_exchange(request: Str, reply: Str) {
+  expect send("first", "{request}\n") == "{reply.replace(" / ", "\n")}\n"
+}
+
 // A clean stop leaves the results in a snapshot, and the other two leave them in the log.
 pub type Stop = clean | killed | power_failure
 

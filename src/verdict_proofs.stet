@@ -1,12 +1,15 @@
-// States the rules for every history, which is the results and openings that have counted.
+// States the rules for every history, which is the results, openings and clearings so far.
 part of verdicts
 
 // ## What counts
 
-// Each list is in the order received. Unlike a List in code, it can be of any size.
-pub spec data History { results: List<Report>, openings: List<Retest> }
+// A burn-in was cleared when this many results had been received.
+pub spec data Clearing { burn_in: BurnIn, result_count: Int }
 
-pub spec fn no_history() -> History { History { results: [], openings: [] } }
+// Each list is in the order received. Unlike a List in code, it can be of any size.
+pub spec data History { results: List<Report>, openings: List<Retest>, clearings: List<Clearing> }
+
+pub spec fn no_history() -> History { History { results: [], openings: [], clearings: [] } }
 
 // Burn-in 1 is always open, and each opening adds the next.
 pub spec fn History.current_number(self, serial: Serial) -> Int {
@@ -34,6 +37,16 @@ pub spec fn History.after_retest(self, retest: Retest) -> History {
   previous = BurnIn { serial, number: retest.burn_in.number - 1 }
   if not has_failed(@results, @results.size, previous) { return self }
   History { ..self, openings: @openings + [retest] }
+}
+
+// A failure is final, so a burn-in that has one can't be cleared.
+pub spec fn History.can_clear(self, burn_in: BurnIn) -> Bool {
+  @is_open(burn_in) and not has_failed(@results, @results.size, burn_in)
+}
+
+pub spec fn History.after_clear(self, burn_in: BurnIn) -> History {
+  if not @can_clear(burn_in) { return self }
+  History { ..self, clearings: @clearings + [Clearing { burn_in, result_count: @results.size }] }
 }
 
 // ## SPEC.md's terms
