@@ -73,11 +73,10 @@ fn call_batch(name: Str, requests: [model.Request], pace: Timing) -> List<Record
   whole = concurrency_check.call(first, pace, _ => send_batch(name, requests))
   answered_count = whole.result?.size else 0
 
-  // A result or a retest that got no reply may still have been saved, but such a question has no
-  // effect.
+  // A change that got no reply may still have been saved, but such a question has no effect.
   var parts = List<Part>()
   for index, request in requests {
-    if index < answered_count or request is :report(_, _) | :retest(_) {
+    if index < answered_count or request is :report(_, _) | :retest(_) | :clear(_, _) {
       parts.push(Part { batch: name, position: parts.size, request })
     }
   }
@@ -146,6 +145,11 @@ test "concurrent batches with retests fit one order through crashes and disk fai
   with_server(() => expect_some_order_fits(simulate(() => run_clients("client", :retests))))
 }
 
+test "concurrent batches with clearings fit one order through crashes and disk failures" {
+  set_time_limit(120s)
+  with_server(() => expect_some_order_fits(simulate(() => run_clients("client", :clears))))
+}
+
 type Milliseconds = Int where 0 <= it <= 200
 
 // How the disk fails, and for how long.
@@ -186,6 +190,11 @@ test "concurrent batches fit one order when the disk fails and recovers" (delay:
 test "so do concurrent batches with retests" (delay: Milliseconds) {
   set_time_limit(120s)
   expect_order_through_outage(:retests, each(Outage.all), delay)
+}
+
+test "so do concurrent batches with clearings" (delay: Milliseconds) {
+  set_time_limit(120s)
+  expect_order_through_outage(:clears, each(Outage.all), delay)
 }
 
 // The node has to resend whatever wasn't acknowledged, but a technician may ask before it does.

@@ -62,6 +62,8 @@ test "concurrent clients are all answered, as if one at a time" {
 
 test "so are concurrent clients that retest" { expect_all_answered_in_order(:retests) }
 
+test "so are concurrent clients that clear" { expect_all_answered_in_order(:clears) }
+
 test "concurrent clients' answers fit one order through crashes and disk failures" {
   set_time_limit(120s)
   with_server(() => expect_some_order_fits(simulate(() => run_clients(:first_burn_ins))))
@@ -70,4 +72,9 @@ test "concurrent clients' answers fit one order through crashes and disk failure
 test "concurrent retests fit that order too, through crashes and disk failures" {
   set_time_limit(120s)
   with_server(() => expect_some_order_fits(simulate(() => run_clients(:retests))))
+}
+
+test "concurrent clearings fit that order too, through crashes and disk failures" {
+  set_time_limit(120s)
+  with_server(() => expect_some_order_fits(simulate(() => run_clients(:clears))))
 }

@@ -246,17 +246,50 @@ fn all_questions(history: model.History) -> List<model.Request> {
   questions
 }
 
+fn run_step(index: Int, step: RetestStep, edit history: model.History, edit required: Required) {
+  if step is :restart(stop, tests) {
+    required = tests
+    restart(stop, tests.map(kind => kind.name).join(","))
+  }
+
+  for position, request in requests_for(step, history) {
+    expect_replies("node-{index}-{position}", [request], edit history, required)
+  }
+}
+
 test "the server agrees with the model as servers are retested" (steps: RetestSteps) {
   with_server(() => {
-    var history = model.History {}, required = model.usual_tests
+    var history = model.History {}, required: Required = model.usual_tests
     for index, step in steps {
-      if step is :restart(stop, tests) {
-        required = tests
-        restart(stop, tests.map(kind => kind.name).join(","))
-      }
+      run_step(index, step, edit history, edit required)
+      expect_replies("technician-{index}", all_questions(history), edit history, required)
+    }
+  })
+}
 
-      for position, request in requests_for(step, history) {
-        expect_replies("node-{index}-{position}", [request], edit history, required)
+// Passes have a step of their own, so that a burn-in often has some to clear, and no failure.
+type ClearStep =
+  | pass(model.Server, Required, model.Node)
+  | clear(model.Server, Offset)
+  | other(RetestStep)
+
+type ClearSteps = List<ClearStep> where it.size <= 16
+
+test "the server agrees with the model as burn-ins are cleared" (steps: ClearSteps) {
+  with_server(() => {
+    var history = model.History {}, required: Required = model.usual_tests
+    for index, step in steps {
+      match step {
+        :pass(server, tests, node) => for test_kind in tests {
+          result = model.Result { server, test_kind, has_passed: true, node }
+          request = model.Request.report(result, history.current(server))
+          expect_replies("node-{index}", [request], edit history, required)
+        }
+        :clear(server, offset) => {
+          request = model.Request.clear(server, max(history.current(server) + offset, 1))
+          expect_replies("ann-{index}", [request], edit history, required)
+        }
+        :other(other) => run_step(index, other, edit history, edit required)
       }
 
       expect_replies("technician-{index}", all_questions(history), edit history, required)

@@ -1,5 +1,5 @@
-// A slow, plain model, written from the words of SPEC.md and of the ticket for retests. It keeps
-// every result and opening, reads them all for each answer, and calls nothing of the program's.
+// A slow, plain model, written from the words of SPEC.md and of the tickets. It keeps every result
+// and opening, reads them all for each answer, and calls nothing of the program's.
 import sim
 
 // There are few of each, so that generated results often overlap. `fan` isn't usually required.
@@ -14,12 +14,17 @@ pub const unopened: Str = "ERR unopened\n"
 pub data Result { server: Server, test_kind: Test, has_passed: Bool, node: Node }
 pub data Retest { server: Server, burn_in: Int, technician: Technician }
 
-// Each result is kept with its burn-in.
-pub data History { results: List<(Result, Int)> = [], openings: List<Retest> = [] }
+// Each result is kept with its burn-in. `discarded` has the positions of those that were cleared.
+pub data History {
+  results: List<(Result, Int)> = [],
+  openings: List<Retest> = [],
+  discarded: List<Int> = [],
+}
 
 pub type Request =
   | report(Result, burn_in: Int)
   | retest(Retest)
+  | clear(Server, burn_in: Int)
   | verdict(Server, burn_in: Int)
   | status(Server)
   | rework
@@ -33,6 +38,7 @@ pub fn Request.line(self) -> Text {
       "RESULT {words}{ending(burn_in)}"
     }
     :retest(retest) => "RETEST {retest.server.name} {retest.burn_in} {retest.technician.name}\n"
+    :clear(server, burn_in) => "CLEAR {server.name} {burn_in}\n"
     :verdict(server, burn_in) => "VERDICT {server.name}{ending(burn_in)}"
     :status(server) => "STATUS {server.name}\n"
     :rework => "REWORK\n"
@@ -45,8 +51,8 @@ fn ending(burn_in: Int) -> Text {
 }
 
 // With `first_burn_ins`, most results pass, so that all three verdicts come up. With `retests`,
-// most fail, so that later burn-ins open.
-pub type Workload = first_burn_ins | retests
+// most fail, so that later burn-ins open. With `clears`, few fail, so that most clearings are done.
+pub type Workload = first_burn_ins | retests | clears
 
 // Most requests are about one server, so that they race.
 pub fn Workload.random_request(self, is_result: Bool) -> Request {
@@ -66,6 +72,8 @@ pub fn Workload.random_request(self, is_result: Bool) -> Request {
         technician: sim.one_of(Technician.all),
       })
     }
+    :clears if is_result => :report(random_result(server, Sim.below(8) > 0), 1)
+    :clears => if Sim.below(2) == 0 { :clear(server, 1) } else { :status(server) }
   }
 }
 
@@ -73,7 +81,7 @@ fn random_result(server: Server, has_passed: Bool) -> Result {
   Result { server, test_kind: sim.one_of(Test.all), has_passed, node: sim.one_of(Node.all) }
 }
 
-// What to ask once the clients have finished, so that a lost result or opening is noticed too.
+// What to ask once the clients have finished, so that a lost result, opening or clearing shows too.
 pub const audit: List<Request> = [
   :verdict(:s1, 1),
   :verdict(:s2, 1),
@@ -92,6 +100,7 @@ pub fn reply(edit history: History, request: Request, required: [Test] = usual_t
       "OK {history.results.size}\n"
     }
     :retest(retest) => history.retest(retest)
+    :clear(server, burn_in) => history.clear(server, burn_in)
     :verdict(server, burn_in) => history.verdict(server, burn_in, required)
     :status(server) => {
       current = history.current(server)
@@ -120,13 +129,25 @@ fn History.retest(edit self, retest: Retest) -> Text {
   "OPENED {retest.burn_in} {retest.technician.name}\n"
 }
 
+fn History.clear(edit self, server: Server, burn_in: Int) -> Text {
+  // SPEC.md has a failed verdict stay failed.
+  has_failed = @verdict(server, burn_in, usual_tests).starts_with("FAILED")
+  if burn_in > @current(server) or has_failed { return "REFUSED {@current(server)}\n" }
+
+  for index, (result, its_burn_in) in @results {
+    if result.server == server and its_burn_in == burn_in { @discarded.push_unique(index) }
+  }
+
+  "CLEARED {burn_in}\n"
+}
+
 fn History.verdict(self, server: Server, burn_in: Int, required: [Test]) -> Text {
   if burn_in > @current(server) { return "REFUSED {@current(server)}\n" }
 
   var missing = List<Test>(), last_pass = ""
   for kind in required { missing.push_unique(kind) }
   for index, (result, its_burn_in) in @results {
-    if result.server != server or its_burn_in != burn_in { continue }
+    if result.server != server or its_burn_in != burn_in or @discarded.has(index) { continue }
     citation = "{index + 1} {result.test_kind.name} {result.node.name}"
     if not result.has_passed { return "FAILED {citation}\n" }
     if missing.find(result.test_kind) is some(position) {
