@@ -28,6 +28,21 @@ pub fn start(port: net.Port, settings: List<exec.EnvVar> = [], folder: Str = "da
   server
 }
 
+// Sends a request for each number, and checks its reply.
+pub fn exchange(
+  edit session: Session,
+  numbers: [Int],
+  request: fn(Int) -> Text,
+  reply: fn(Int) -> Text,
+) {
+  for batch in numbers.chunks(200) {
+    session.socket.add(batch.map(n => "{request(n)}\n").join(""))
+    for n in batch {
+      if session.read_line() != reply(n) { panic("a reply is wrong") }
+    }
+  }
+}
+
 pub data Expected { serial: Text, verdict: Text }
 
 pub fn check_verdicts(port: net.Port, servers: [Expected]) {

@@ -4,7 +4,7 @@ import exec
 import net
 import settings
 import tasks
-import ./collector { Session, start }
+import ./collector { Session, exchange, start }
 
 const few = 5_000
 const many = 100_000
@@ -19,20 +19,6 @@ const max_slowdown = 5
 
 // Server n is failed by result n.
 fn name(n: Int) -> Text { n.zero_pad(64) }
-
-fn exchange(
-  edit session: Session,
-  numbers: [Int],
-  request: fn(Int) -> Text,
-  reply: fn(Int) -> Text,
-) {
-  for batch in numbers.chunks(200) {
-    session.socket.add(batch.map(n => "{request(n)}\n").join(""))
-    for n in batch {
-      if session.read_line() != reply(n) { panic("a reply is wrong") }
-    }
-  }
-}
 
 fn fail_servers(edit session: Session, count: Int) {
   numbers = List.filled_by(count, i => i + 1)
