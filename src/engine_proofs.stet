@@ -19,12 +19,12 @@ spec fn is_refusal(reply: Reply, burn_in: BurnIn, history: History) -> Bool {
 
 spec fn is_right_answer(reply: Reply, query: Query, history: History, plan: Plan) -> Bool {
   match query {
-    :verdict(burn_in) if history.is_open(burn_in) => reply is :verdict(verdict)
-      and verdicts.is_right_verdict(verdict, history.results, burn_in, plan)
+    :verdict(burn_in) if history.is_open(burn_in) =>
+      reply is :verdict(verdict) and verdicts.is_right_verdict(verdict, history, burn_in, plan)
     :verdict(burn_in) => is_refusal(reply, burn_in, history)
     :status(serial) => reply is :status(number, verdict)
       and number == history.current_number(serial)
-      and verdicts.is_right_verdict(verdict, history.results, BurnIn { serial, number }, plan)
+      and verdicts.is_right_verdict(verdict, history, BurnIn { serial, number }, plan)
     :rework(skip) => reply is :rework(page) and verdicts.is_right_page(page, history.results, skip)
     :queue(after) => reply is :queue(page) and verdicts.is_right_queue_page(page, history, after)
   }

@@ -79,14 +79,17 @@ spec fn Book.holds_first_rows(self, book: Book, count: Int) -> Bool {
   openers = book.openers.entry_list()
   failures = book.first_failures.entry_list()
   passes = book.first_passes.entry_list()
+  clearings = book.cleared_at.entry_list()
   failures_start = 1 + openers.size
   passes_start = failures_start + failures.size
-  0 <= count <= passes_start + passes.size
+  clearings_start = passes_start + passes.size
+  0 <= count <= clearings_start + clearings.size
     and (count == 0 or @result_count == book.result_count)
     and @openers.entry_list() == openers[..min(max(count - 1, 0), openers.size)]
     and @first_failures.entry_list()
       == failures[..min(max(count - failures_start, 0), failures.size)]
-    and @first_passes.entry_list() == passes[..max(count - passes_start, 0)]
+    and @first_passes.entry_list() == passes[..min(max(count - passes_start, 0), passes.size)]
+    and @cleared_at.entry_list() == clearings[..max(count - clearings_start, 0)]
 }
 
 spec fn Book.has_distinct_failure_numbers(self) -> Bool {
@@ -96,6 +99,12 @@ spec fn Book.has_distinct_failure_numbers(self) -> Bool {
       failures[earlier].value.number != failures[later].value.number
     }
   }
+}
+
+proof fn same_failures_give_same_rework(book: Book, other: Book) {
+  require identical(book.first_failures, other.first_failures)
+
+  claim identical(book.rework, other.rework)
 }
 
 // Saves a Book and loads it, as the engine does. Nothing calls this, but a claim can't edit a Book.
@@ -119,7 +128,7 @@ pub fn reloaded(book: Book) -> Book {
   })
 
   prove identical(loaded.first_failures, book.first_failures)
-  prove identical(loaded.rework, book.rework)
+  proof same_failures_give_same_rework(loaded, book)
   loaded
 }
 

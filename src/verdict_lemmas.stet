@@ -24,8 +24,10 @@ spec fn Book.has_added_failure(self, before: Book, burn_in: BurnIn, citation: Ci
 spec fn Book.has_recorded(self, before: Book, report: Report) -> Bool {
   citation = Citation { number: @result_count, test_name: report.test_name, node: report.node }
   key = (report.burn_in(), report.test_name)
+  is_first_pass = not before.has_pass_after(before.last_cleared_at(key.0), key.0, report.test_name)
   @result_count == before.result_count + 1
     and identical(@openers, before.openers)
+    and identical(@cleared_at, before.cleared_at)
     and match report.outcome {
       :failed => identical(@first_passes, before.first_passes)
         and @has_added_failure(before, report.burn_in(), citation)
@@ -33,7 +35,7 @@ spec fn Book.has_recorded(self, before: Book, report: Report) -> Bool {
         and identical(@queue, before.queue)
         and every other: (BurnIn, Name) {
           @first_passes.get(other)
-            == if other == key and not before.first_passes.has(key) {
+            == if other == key and is_first_pass {
               some(citation)
             } else {
               before.first_passes.get(other)
@@ -64,6 +66,7 @@ proof fn recording_extends_history(before: Book, after: Book, history: History, 
 
 proof fn same_firsts_give_same_verdict(book: Book, other: Book, burn_in: BurnIn, plan: Plan) {
   require book.first_failures.get(burn_in) == other.first_failures.get(burn_in)
+  require book.last_cleared_at(burn_in) == other.last_cleared_at(burn_in)
   require every name in plan {
     book.first_passes.get((burn_in, name)) == other.first_passes.get((burn_in, name))
   }
@@ -72,8 +75,8 @@ proof fn same_firsts_give_same_verdict(book: Book, other: Book, burn_in: BurnIn,
 
   filter_same(
     plan,
-    name => not book.first_passes.has((burn_in, name)),
-    name => not other.first_passes.has((burn_in, name)),
+    name => not book.has_pass_after(book.last_cleared_at(burn_in), burn_in, name),
+    name => not other.has_pass_after(other.last_cleared_at(burn_in), burn_in, name),
   )
 }
 

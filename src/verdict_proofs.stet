@@ -49,6 +49,11 @@ pub spec fn History.after_clear(self, burn_in: BurnIn) -> History {
   History { ..self, clearings: @clearings + [Clearing { burn_in, result_count: @results.size }] }
 }
 
+// How many results had been received when the burn-in was last cleared, or 0 if it never was.
+pub spec fn History.last_cleared_at(self, burn_in: BurnIn) -> Int {
+  @clearings.last_where(clearing => clearing.burn_in == burn_in)?.result_count else 0
+}
+
 // ## SPEC.md's terms
 
 spec fn is_for(report: Report, burn_in: BurnIn) -> Bool {
@@ -62,17 +67,18 @@ spec fn has_failed(history: [Report], count: Int, burn_in: BurnIn) -> Bool {
   }
 }
 
-// Whether the burn-in has a pass of this test among the first `count` results.
-spec fn has_passed(history: [Report], count: Int, burn_in: BurnIn, test_name: Name) -> Bool {
-  any index in 0..history.size {
-    index < count
-      and is_for(history[index], burn_in)
-      and history[index].outcome is :passed
-      and history[index].test_name == test_name
+// Whether the burn-in has a pass of this test among the first `count` results, which was received
+// since it was last cleared.
+spec fn has_passed(history: History, count: Int, burn_in: BurnIn, test_name: Name) -> Bool {
+  any index, report in history.results {
+    history.last_cleared_at(burn_in) <= index < count
+      and is_for(report, burn_in)
+      and report.outcome is :passed
+      and report.test_name == test_name
   }
 }
 
-spec fn has_passed_all(history: [Report], count: Int, burn_in: BurnIn, plan: Plan) -> Bool {
+spec fn has_passed_all(history: History, count: Int, burn_in: BurnIn, plan: Plan) -> Bool {
   every test_name in plan { has_passed(history, count, burn_in, test_name) }
 }
 
@@ -97,27 +103,49 @@ spec fn is_genuine(
 
 pub spec fn is_right_verdict(
   verdict: Verdict,
-  history: [Report],
+  history: History,
   burn_in: BurnIn,
   plan: Plan,
 ) -> Bool {
-  has_failure = has_failed(history, history.size, burn_in)
-  has_all_passes = has_passed_all(history, history.size, burn_in, plan)
+  results = history.results
+  has_failure = has_failed(results, results.size, burn_in)
+  has_all_passes = has_passed_all(history, results.size, burn_in, plan)
   match verdict {
     // A single failure fails a burn-in, and the verdict cites the first one received.
     :failed(citation) => has_failure
-      and is_genuine(citation, history, burn_in, :failed)
-      and not has_failed(history, citation.number - 1, burn_in)
+      and is_genuine(citation, results, burn_in, :failed)
+      and not has_failed(results, citation.number - 1, burn_in)
     // A passed verdict cites the result that left no required test missing.
     :passed(citation) => not has_failure
       and has_all_passes
-      and is_genuine(citation, history, burn_in, :passed)
+      and is_genuine(citation, results, burn_in, :passed)
       and has_passed_all(history, citation.number, burn_in, plan)
       and not has_passed_all(history, citation.number - 1, burn_in, plan)
     // A pending verdict names just the required tests that haven't passed.
     :pending(missing) => not has_failure and not has_all_passes and every test_name: Name {
       missing.has(test_name)
-        == (plan.has(test_name) and not has_passed(history, history.size, burn_in, test_name))
+        == (plan.has(test_name) and not has_passed(history, results.size, burn_in, test_name))
+    }
+  }
+}
+
+// No server ships on tests that were run before any clearing of its burn-in, whatever came after.
+pub proof fn cleared_results_never_ship(
+  book: Book,
+  history: History,
+  clearing: Clearing,
+  plan: Plan,
+) {
+  require book.summarizes(history), history.clearings.has(clearing)
+
+  claim if book.verdict(clearing.burn_in, plan) is :passed(citation) {
+    citation.number > clearing.result_count and every test_name in plan {
+      any index, report in history.results {
+        index >= clearing.result_count
+          and is_for(report, clearing.burn_in)
+          and report.test_name == test_name
+          and report.outcome is :passed
+      }
     }
   }
 }
@@ -206,10 +234,12 @@ pub proof fn due_server_keeps_its_place(
   due: Due,
   report: Report,
   retest: Retest,
+  cleared: BurnIn,
 ) {
   require history.is_due(due)
 
   claim history.after_report(report).is_due(due)
+  claim history.after_clear(cleared).is_due(due)
   claim history.after_retest(retest).is_due(due)
     == (retest.burn_in.serial != due.burn_in.serial
       or retest.burn_in.number != due.burn_in.number + 1)
@@ -227,6 +257,7 @@ pub proof fn paging_skips_no_server(page: QueuePage, history: History, after: Si
 pub spec fn Book.summarizes(self, history: History) -> Bool {
   @holds_firsts(history.results)
     and holds_openings(@openers, history)
+    and @holds_clearings(history)
     and history.is_possible()
     and @has_right_queue()
 }
@@ -270,6 +301,17 @@ spec fn holds_openings(openers: Map<Serial, Openers>, history: History) -> Bool 
     }
 }
 
+// Whether the Book has the latest of each burn-in's clearings.
+spec fn Book.holds_clearings(self, history: History) -> Bool {
+  (every burn_in: BurnIn {
+    0 <= @last_cleared_at(burn_in) <= history.results.size
+      and @last_cleared_at(burn_in) == history.last_cleared_at(burn_in)
+  })
+    and every clearing in history.clearings {
+      clearing.result_count <= @last_cleared_at(clearing.burn_in)
+    }
+}
+
 // Whether the Book holds just the firsts among these results.
 spec fn Book.holds_firsts(self, history: [Report]) -> Bool {
   @result_count == history.size
@@ -283,12 +325,14 @@ spec fn Book.holds_firsts(self, history: [Report]) -> Bool {
     and every index in 0..history.size { @has_first_by(history[index], index + 1) }
 }
 
-// Whether the Book has a result like this one, whose number is no later than `number`.
+// Whether the Book has a result like this one, whose number is no later than `number`. It needn't
+// have a pass that was cleared.
 spec fn Book.has_first_by(self, report: Report, number: Int) -> Bool {
-  first = match report.outcome {
-    :failed => @first_failures.get(report.burn_in())
-    :passed => @first_passes.get((report.burn_in(), report.test_name))
+  cleared_at = @last_cleared_at(report.burn_in())
+  match report.outcome {
+    :failed => @first_failures.get(report.burn_in()) is some(first) and first.number <= number
+    :passed => number <= cleared_at
+      or (@first_passes.get((report.burn_in(), report.test_name)) is some(first)
+        and cleared_at < first.number <= number)
   }
-
-  first is some(citation) and citation.number <= number
 }

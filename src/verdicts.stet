@@ -133,6 +133,34 @@ fn Book.last_cleared_at(self, burn_in: BurnIn) -> Int { @cleared_at.get(burn_in)
 
 // Starts a burn-in over. Returns false if it isn't open, or if it has failed, since that's final.
 pub fn Book.clear(edit self, burn_in: BurnIn) -> Bool {
+  claim every history: History {
+    if (old self).summarizes(history) {
+      result == history.can_clear(burn_in) and @summarizes(history.after_clear(burn_in))
+    }
+  }
+
+  // No number is used up, and the openers, the rework list and the queue are left alone.
+  claim identical(self, Book { ..old self, cleared_at: @cleared_at })
+  claim result or identical(self, old self)
+
+  // Every test is missing again, whichever are required.
+  claim every history: History {
+    every plan: Plan {
+      if result and (old self).summarizes(history) { @verdict(burn_in, plan) == :pending(plan) }
+    }
+  }
+
+  // No failure is erased, and no other burn-in's verdict changes.
+  claim every other: BurnIn {
+    every plan: Plan {
+      if other != burn_in or (old self).verdict(other, plan) is :failed(_) {
+        @verdict(other, plan) == (old self).verdict(other, plan)
+      }
+    }
+  } by {
+    if other != burn_in { same_firsts_give_same_verdict(self, old self, other, plan) }
+  }
+
   if not @is_open(burn_in) or @first_failures.has(burn_in) { return false }
 
   @cleared_at[burn_in] = @result_count
@@ -145,7 +173,7 @@ pub fn Book.retest(edit self, retest: Retest) {
     if (old self).summarizes(history) { @summarizes(history.after_retest(retest)) }
   }
 
-  // No failure is cleared, and no server leaves the rework list.
+  // No failure is erased, and no server leaves the rework list.
   claim every burn_in: BurnIn {
     every plan: Plan { @verdict(burn_in, plan) == (old self).verdict(burn_in, plan) }
   }
@@ -185,7 +213,7 @@ pub fn Book.opener(self, burn_in: BurnIn) -> Name? {
 pub fn Book.verdict(self, burn_in: BurnIn, plan: Plan) -> Verdict {
   claim never panics
   claim every history: History {
-    if @summarizes(history) { is_right_verdict(result, history.results, burn_in, plan) }
+    if @summarizes(history) { is_right_verdict(result, history, burn_in, plan) }
   }
 
   if @first_failures.get(burn_in) is some(failure) { return :failed(failure) }
