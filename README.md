@@ -1,6 +1,6 @@
 # Burn-in verdict collector
 
-A TCP server that collects burn-in results from many test nodes at once. It tells technicians whether a server has passed, has failed or is pending, and lists the failed ones for rework. A failure is final for its burn-in, and a reworked server can be given another. Every pass or failure cites the result that decided it.
+A TCP server that collects burn-in results from many test nodes at once. It tells technicians whether a server has passed, has failed or is pending, and lists the failed ones for rework. A failure is final for its burn-in, and a reworked server can be given another. A burn-in that was run on the wrong hardware can be started over, unless it has failed. Every pass or failure cites the result that decided it.
 
     stet build
     tmp/main --listen 127.0.0.1:7070 --data data --tests memory,disk,thermal
@@ -39,6 +39,7 @@ A server's burn-ins are numbered from 1 to 999. Burn-in 1 is always open, and th
 |-|-|
 | `RESULT serial test PASS node n`, or with `FAIL` | `OK number`, once it's on disk. All results are numbered in the order received. The result belongs to burn-in n alone, or to burn-in 1 if n is left out |
 | `RETEST serial n technician` | Opens burn-in n if n-1 is current and has failed, and replies `OPENED n technician` once that's on disk. If an earlier `RETEST` opened it, the reply is that one's. Otherwise it's `REFUSED c`, where c is the current burn-in |
+| `CLEAR serial n` | Starts burn-in n over, and replies `CLEARED n` once that's on disk. Its results so far stop counting, even for tests that aren't required yet. It keeps its number and its opener. If it isn't open, or **has failed**, nothing changes and the reply is `REFUSED c` |
 | `VERDICT serial n` | Burn-in n's verdict, or burn-in 1's if n is left out: `FAILED number test node` or `PASSED number test node`, which cite the deciding result, or `PENDING` and the missing tests. It's `REFUSED c` if that burn-in isn't open |
 | `STATUS serial` | `BURNIN c`, a space, and the current burn-in's verdict |
 | `QUEUE` | Up to 1,000 servers whose current burn-in has failed, in the order of those failures, each as `DUE serial c number test node`. The last line is `END m`, or `MORE m` if the queue goes on, where m is the last number listed, or 0 |
@@ -48,30 +49,34 @@ A server's burn-ins are numbered from 1 to 999. Burn-in 1 is always open, and th
 
 A serial number, a test, a node or a technician is 1 to 64 printable ASCII characters, with no spaces. Serial numbers ignore case.
 
-`ERR bad` answers a line that isn't a request, and `ERR unopened` a result for a burn-in that isn't open. `ERR down` means that the collector can't save, as when its disk is full. Each closes the connection. **A node must reconnect and resend, in order, every result that didn't get `OK`.** Sending a result or a `RETEST` twice is harmless. But a line that got `ERR bad` will get it again, so it has to be corrected first. A result that got `ERR unopened` will count if it's sent again once that burn-in is open, so check its burn-in number first.
+`ERR bad` answers a line that isn't a request, and `ERR unopened` a result for a burn-in that isn't open. `ERR down` means that the collector can't save, as when its disk is full. Each closes the connection. **A node must reconnect and resend, in order, every result that didn't get `OK`.** Sending a `RETEST` twice is harmless, and so is a result unless a `CLEAR` came in between. But a line that got `ERR bad` will get it again, so it has to be corrected first. A result that got `ERR unopened` will count if it's sent again once that burn-in is open, so check its burn-in number first.
+
+**Each `CLEAR` acts afresh, so one that's sent again also clears what has arrived in between.** It goes by when a result arrives, and not by when the test ran. A late or resent result from the wrong hardware counts if it arrives afterward, so stop or correct that node first. A burn-in that has failed takes a `RETEST`, even if the failure was another server's.
 
 ## Running it
 - It serves 4,000 connections at once, and further ones wait. Allow it a few more open files than that.
-- Nothing is ever deleted. A million servers with three tests each took 590 MB of memory at the peak, 160 MB of disk, and 2 s each to load and to stop. A stop needs room on the disk for a second copy.
-- At about three quarters of its memory, every result and `RETEST` gets `ERR down`. That memory is the container's or the machine's, unless you set a limit such as `STET_MEMORY=2G`.
+- Nothing is ever deleted, and a `CLEAR` frees no room. A million servers with three tests each took 590 MB of memory at the peak, 160 MB of disk, and 2 s each to load and to stop. A stop needs room on the disk for a second copy.
+- At about three quarters of its memory, every result, `RETEST` and `CLEAR` gets `ERR down`. That memory is the container's or the machine's, unless you set a limit such as `STET_MEMORY=2G`.
 - SIGTERM stops it cleanly. Do that before an upgrade, since after a crash only the same build will load the data. The same goes for a stop that logs `couldn't save a last snapshot`, as on a full disk, even though it exits with 0. Then mend the disk, and start and stop the same build again.
-- Data from before there were retests loads as burn-in 1. A build from then can still load the data after a clean stop, but only until the first `RETEST` opens a burn-in. After that it exits with 4.
+- Data from before there were retests loads as burn-in 1. A build from then can still load the data after a clean stop, but only until the first `RETEST` opens a burn-in. After that it exits with 4. The same goes for a build from before `CLEAR`, once a burn-in has been cleared.
 - Copy the data only after a clean stop. A copy from a running or crashed collector that's cut short may load without its last results, and without an error.
 - Once it has data, set `DATA_THERE=1`, so that a mistyped `--data` can't start it with no failures on record.
 
 ## What's proved, and what's tested
-These are proved of the functions that the storage engine is given (src/engine.stet), for every sequence of results, retests and questions, and every list of required tests:
-- Each result for an open burn-in gets the next number, and each answer reflects just the results and openings before it.
+These are proved of the functions that the storage engine is given (src/engine.stet), for every sequence of results, retests, clearings and questions, and every list of required tests:
+- Each result for an open burn-in gets the next number, and each answer reflects just the results, openings and clearings before it.
 - A result for a burn-in that isn't open changes nothing, and nothing after it in its batch is run.
 - A `RETEST` opens a burn-in exactly when the one before it is current and has failed. The new one starts with every test missing. The reply names the first technician to open it, or else gives the current burn-in.
+- A `CLEAR` is done exactly when its burn-in is open and hasn't failed, and then every test is missing. Otherwise it changes nothing. It takes no result number, and changes no other burn-in's verdict, no opener, and neither the rework list nor the queue.
+- A burn-in that was cleared passes only on results received since, and its verdict cites one of those.
 - A result changes no verdict but its own burn-in's, and `STATUS` gives the current burn-in's.
-- A burn-in is failed exactly when it has a failure. No later result or retest changes that verdict, or what it cites.
-- It's passed exactly when it has no failure and every required test has passed. Otherwise it's pending, and the verdict names just the missing tests.
+- A burn-in is failed exactly when it has a failure. No later result, retest or `CLEAR` changes that verdict, or what it cites.
+- It's passed exactly when it has no failure and every required test has passed, since its last `CLEAR` if it had one. Otherwise it's pending, and the verdict names just the missing tests.
 - A failed verdict cites the burn-in's first failure, and a passed one cites the result that left no required test missing.
 - The rework list has each server that ever failed once, in the order in which they first failed, and no other. It only grows at its end, and each page is the part of it that was asked for.
 - The queue has just the servers whose current burn-in has failed, in the order of those failures. A server keeps its number there until it's retested, and each page either lists it or leaves it to a later one, so a reader misses none that stays.
 - The required tests are just those in the value of `--tests`. That a second `--tests` is refused is only tested.
-- A snapshot's rows rebuild all that was on record, including the queue, and the bytes of each row and each logged batch read back as what was written.
+- A snapshot's rows rebuild all that was on record, including the queue and the clearings, and the bytes of each row and each logged batch read back as what was written.
 
 These are proved of reading one line and writing one reply (src/protocol.stet):
 - A line is accepted exactly when it's one of the requests above, and is read as that request. One whose outcome is `FAIL` is never read as a pass.
@@ -80,9 +85,9 @@ These are proved of reading one line and writing one reply (src/protocol.stet):
 
 The proofs stop at the event loop (src/clients.stet), at the call that hands its requests to the engine, and at the engine itself, which is Stet's server/state_machine. So these are only tested:
 - That the input is cut into the right lines, that each client gets its own replies in order, and that `ERR unopened` stops its later batches too.
-- That acknowledged results and openings survive crashes, power failures and a failing disk, and that no result is saved without those before it on its connection.
+- That acknowledged results, openings and clearings survive crashes, power failures and a failing disk, and that no result is saved without those before it on its connection.
 - That concurrent clients' answers fit a one-at-a-time order, whether they send single requests or batches, and while the disk fails and recovers.
-- That a page of the queue and a `RETEST` are about as quick with 100,000 servers in the queue as with a few thousand.
+- That a page of the queue and a `RETEST` are about as quick with 100,000 servers in the queue as with a few thousand, and a `CLEAR` with a million on record.
 - That a failure outlasts a restart with another list of tests.
 - That a clean stop saves a snapshot, even with full memory or a slow disk, and that an earlier build's data loads.
 - That the collector won't start on data that's been altered or is in use, or with `DATA_THERE=1` on none. It can't always tell that a log has lost its end.
