@@ -19,6 +19,10 @@ type Record = Call<Part, List<Text>>
 // for one that an unopened result has ended.
 data Run { history: model.History = model.History {}, progress: Map<Text, Int> = Map() }
 
+fn Run.is_inside_other_batch(self, batch: Text, sizes: Map<Text, Int>) -> Bool {
+  @progress.any((other, done) => other != batch and 0 < done < sizes[other])
+}
+
 // A request only runs after all the earlier ones in its batch. That holds even for one that got no
 // reply, or a pass could count while the failure that was sent before it was lost.
 fn fits(edit run: Run, call: Record, all_replies: [Text]) -> Bool {
@@ -119,21 +123,36 @@ fn expect_some_order_fits(take clients: List<List<Record>>) {
   clients.push(audit)
   calls = concurrency_check.merge(clients)
   all_replies = calls.flat_map(call => call.result else [])
-  expect concurrency_check.find_violation(
-    Run {},
-    calls,
-    (run, call) => fits(edit run, call, all_replies),
-  ) is none
+  var sizes = Map<Text, Int>()
+  for call in calls { sizes.increment(call.request.batch) }
+
+  // Unanswered batches can interleave in very many ways. So this first tries just the orders that
+  // keep each batch whole, as the server usually does.
+  has_whole_order = concurrency_check.find_violation(Run {}, calls, (run, call) => {
+    not run.is_inside_other_batch(call.request.batch, sizes) and fits(edit run, call, all_replies)
+  }) is none
+
+  expect has_whole_order
+    or concurrency_check.find_violation(
+      Run {},
+      calls,
+      (run, call) => fits(edit run, call, all_replies),
+    ) is none
 }
 
-test "concurrent batches are all answered, as if one request at a time" {
-  workload = each(Workload.all)
+fn expect_all_answered_in_order(workload: Workload) {
   with_server(() => {
     clients = simulate(only: [], () => run_clients("client", workload))
     expect are_all_answered(clients)
     expect_some_order_fits(clients)
   })
 }
+
+test "concurrent batches are all answered, as if one request at a time" {
+  expect_all_answered_in_order(each(:first_burn_ins, :retests))
+}
+
+test "so are concurrent batches with clearings" { expect_all_answered_in_order(:clears) }
 
 test "concurrent batches fit one order through crashes and disk failures" {
   set_time_limit(120s)
