@@ -63,34 +63,36 @@ A serial number, a test, a node or a technician is 1 to 64 printable ASCII chara
 - Once it has data, set `DATA_THERE=1`, so that a mistyped `--data` can't start it with no failures on record.
 
 ## What's proved, and what's tested
-These are proved of the functions that the storage engine is given (src/engine.stet), for every sequence of results, retests, clearings and questions, and every list of required tests:
+The proofs are about the results on record. A `FAIL` that got an `ERR` or no reply may not be on record, and until it is, its burn-in can still pass. A *batch* below is up to 64 requests that arrived together on one connection.
+
+These are proved of the code that decides the replies (src/engine.stet), for every sequence of results, retests, clearings and questions, and every list of required tests:
 - Each result for an open burn-in gets the next number, and each answer reflects just the results, openings and clearings before it.
 - A result for a burn-in that isn't open changes nothing, and nothing after it in its batch is run.
 - A `RETEST` opens a burn-in exactly when the one before it is current and has failed. The new one starts with every test missing. The reply names the first technician to open it, or else gives the current burn-in.
-- A `CLEAR` is done exactly when its burn-in is open and hasn't failed, and then every test is missing. Otherwise it changes nothing. It takes no result number, and changes no other burn-in's verdict, no opener, and neither the rework list nor the queue.
+- A `CLEAR` is done exactly when its burn-in is open and hasn't failed, and then every test is missing. Otherwise it changes nothing. It takes no result number, and leaves other burn-ins' verdicts, the technicians' names, the rework list and the queue as they were.
 - A burn-in that was cleared passes only on results received since, and its verdict cites one of those.
 - A result changes no verdict but its own burn-in's, and `STATUS` gives the current burn-in's.
 - A burn-in is failed exactly when it has a failure. No later result, retest or `CLEAR` changes that verdict, or what it cites.
 - It's passed exactly when it has no failure and every required test has passed, since its last `CLEAR` if it had one. Otherwise it's pending, and the verdict names just the missing tests.
 - A failed verdict cites the burn-in's first failure, and a passed one cites the result that left no required test missing.
 - The rework list has each server that ever failed once, in the order in which they first failed, and no other. It only grows at its end, and each page is the part of it that was asked for.
-- The queue has just the servers whose current burn-in has failed, in the order of those failures. A server keeps its number there until it's retested, and each page either lists it or leaves it to a later one, so a reader misses none that stays.
+- The queue has just the servers whose current burn-in has failed, in the order of those failures. Someone who reads it page by page misses no server that stays in it.
 - The required tests are just those in the value of `--tests`. That a second `--tests` is refused is only tested.
-- A snapshot's rows rebuild all that was on record, including the queue and the clearings, and the bytes of each row and each logged batch read back as what was written.
+- A snapshot holds all that was on record, including the queue and the clearings. If its bytes are intact, it reads back as it was written, and so does each batch in the log.
 
 These are proved of reading one line and writing one reply (src/protocol.stet):
 - A line is accepted exactly when it's one of the requests above, and is read as that request. One whose outcome is `FAIL` is never read as a pass.
 - Two requests name the same server exactly when their serial numbers match, ignoring case.
 - Each reply in the table is written as shown there. Only a pass begins with `PASSED` and a space, and only a result's acknowledgment with `OK` and a space.
 
-The proofs stop at the event loop (src/clients.stet), at the call that hands its requests to the engine, and at the engine itself, which is Stet's server/state_machine. So these are only tested:
+The proofs don't cover the connections (src/clients.stet), the storage engine (Stet's server/state_machine), or the call between them. So these are only tested:
 - That the input is cut into the right lines, that each client gets its own replies in order, and that `ERR unopened` stops its later batches too.
 - That acknowledged results, openings and clearings survive crashes, power failures and a failing disk, and that no result is saved without those before it on its connection.
 - That concurrent clients' answers fit a one-at-a-time order, whether they send single requests or batches, and while the disk fails and recovers.
 - That a page of the queue and a `RETEST` are about as quick with 100,000 servers in the queue as with a few thousand, and a `CLEAR` with a million on record.
 - That a failure outlasts a restart with another list of tests.
 - That a clean stop saves a snapshot, even with full memory or a slow disk, and that an earlier build's data loads.
-- That the collector won't start on data that's been altered or is in use, or with `DATA_THERE=1` on none. It can't always tell that a log has lost its end.
+- That the collector won't start on data that's damaged or in use, or with `DATA_THERE=1` on none. But after a crash, a log that's cut short or whose last record is damaged looks like an interrupted write. The collector then starts without that part, so a failed or cleared burn-in can be passed again.
 - The limits on lines, slow clients and connections, the `ERR` replies, and shutdown.
 
 A few things that only a bug could break are checked at run time, such as that the engine answers every batch. If one fails, the collector stops.
