@@ -255,3 +255,38 @@ test "an earlier build's retests are loaded" {
     expect send("a", "QUEUE\nREWORK\n") == "DUE BAD 2 6 fan b\nEND 6\nFIXED\nBAD\nEND 2\n"
   })
 }
+
+// What the last build that gave every unnumbered `FAIL` to burn-in 1 left when it was stopped
+// cleanly. Q had passed burn-in 2, and then got one of those.
+const unnumbered_snapshot_hex: Str = """
+  0a0a0a0a0a0a0a0a0a0a0a0a0a0a0a0a0a0a0a0a0a0a0a0a0a0a0a0a0a0a0a0a0a0a0a0a0a0a0a0a0a0a0a0a0a0a0a
+  373135333038363833202332203139350a0a3130333735343138303820302052c197b505c2ce3a41516143616e6ec2
+  5c1a415183766b0d88ccff01446469736b4172c33dea82b416766b415102466d656d6f727983766b0d88ccff02466d
+  656d6f72794172c33dea82b416766b415102446469736b83766b0d88ccff03446469736b41720a0a32313834323133
+  3439362031200a
+  """
+
+// The same when it was killed.
+const unnumbered_log_hex: Str = """
+  0a323138343231333439362031200a0a3534383930393632372031352052c197b5000a0a3333313336373134373320
+  333520546275696c645206ff40a1f02c250a0a3134383231373739363920333520438200007e3c0267c1502d85b416
+  432b08810d88ccff415101c0182f446469736b4172c100e682206d5ecb830000b416766b0241510243616e6ec1502d
+  85b416432b08810d88ccff415102c0a5e6466d656d6f72794172c1502d85b416432b08810d88ccff415102c0a5e644
+  6469736b4172c1502d85b416432b08810d88ccff415101c0182f446469736b4172c12d8dc1a4cd4151c1502d85b416
+  432b08810d88ccff415101c0182f446469736b436f6c640a0a32393134373631343938203d3235390a
+  """
+
+test "an unnumbered FAIL that an earlier build recorded stays in burn-in 1" {
+  scenarios.run(main.main, autostart: false, () => {
+    if each(true, false) {
+      write_old_data(unnumbered_snapshot_hex, 1)
+      start(arguments("memory,disk"))
+    } else {
+      write_old_data(unnumbered_log_hex, 0)
+      start(["DATA_NEW_RULES=1"] + arguments("memory,disk"))
+    }
+
+    expect send("a", "STATUS Q\nQUEUE\nRESULT X fan PASS a\n")
+      == "BURNIN 2 PASSED 3 disk r\nEND 0\nOK 6\n"
+  })
+}
