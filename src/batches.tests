@@ -30,8 +30,8 @@ fn fits(edit run: Run, call: Record, all_replies: [Text]) -> Bool {
   if (run.progress.get(part.batch) else 0) != part.position { return false }
 
   // This keeps the search short: a result that got no reply can't have another one's number.
-  takes_number =
-    part.request is :report(result, burn_in) and burn_in <= run.history.current(result.server)
+  takes_number = part.request is :report(result, number)
+    and run.history.burn_in_of(result, number) <= run.history.current(result.server)
   if call.result is none
       and takes_number
       and all_replies.has("OK {run.history.results.size + 1}\n") {
@@ -117,7 +117,7 @@ fn are_all_answered(clients: [List<Record>]) -> Bool {
 fn expect_some_order_fits(take clients: List<List<Record>>) {
   // The number of this last result shows how many were saved.
   last = model.Result { server: :s2, test_kind: :fan, has_passed: true, node: :a }
-  audit = call_batch("auditor", model.audit + [:report(last, 1)], Timing { gaps: [1ms] })
+  audit = call_batch("auditor", model.audit + [:report(last, none)], Timing { gaps: [1ms] })
   expect audit.count(call => call.result is not none) == model.audit.size + 1
 
   clients.push(audit)

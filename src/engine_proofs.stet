@@ -2,7 +2,7 @@
 part of engine
 
 // The history once these requests have run.
-spec fn extended(history: History, requests: [Request]) -> History {
+pub spec fn extended(history: History, requests: [Request]) -> History {
   last = requests.last() else return history
   earlier = extended(history, requests[..requests.size - 1])
   match last {

@@ -191,7 +191,7 @@ test "the server agrees with the model, across restarts with any list of tests" 
     for index, step in steps {
       match step {
         :report(result) =>
-          expect_replies("node-{index}", [:report(result, 1)], edit history, required)
+          expect_replies("node-{index}", [:report(result, none)], edit history, required)
         :restart(stop, tests) => {
           required = tests
           restart(stop, tests.map(kind => kind.name).join(","))
@@ -213,6 +213,7 @@ type Offset = Int where -1 <= it <= 1
 
 type RetestStep =
   | report(model.Result, Offset)
+  | unnumbered_report(model.Result)
   | retest(model.Server, Offset, model.Technician)
   | fail_and_retest(model.Server, model.Technician)
   | restart(Stop, Required)
@@ -222,6 +223,7 @@ type RetestSteps = List<RetestStep> where it.size <= 16
 fn requests_for(step: RetestStep, history: model.History) -> List<model.Request> {
   match step {
     :report(result, offset) => [:report(result, max(history.current(result.server) + offset, 1))]
+    :unnumbered_report(result) => [:report(result, none)]
     :retest(server, offset, technician) => [
       :retest(model.Retest { server, burn_in: history.current(server) + 1 + offset, technician }),
     ]

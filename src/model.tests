@@ -22,7 +22,7 @@ pub data History {
 }
 
 pub type Request =
-  | report(Result, burn_in: Int)
+  | report(Result, number: Int?)
   | retest(Retest)
   | clear(Server, burn_in: Int)
   | verdict(Server, burn_in: Int)
@@ -32,10 +32,10 @@ pub type Request =
 
 pub fn Request.line(self) -> Text {
   match self {
-    :report(result, burn_in) => {
+    :report(result, number) => {
       outcome = if result.has_passed { "PASS" } else { "FAIL" }
       words = "{result.server.name} {result.test_kind.name} {outcome} {result.node.name}"
-      "RESULT {words}{ending(burn_in)}"
+      if number is some(burn_in) { "RESULT {words} {burn_in}\n" } else { "RESULT {words}\n" }
     }
     :retest(retest) => "RETEST {retest.server.name} {retest.burn_in} {retest.technician.name}\n"
     :clear(server, burn_in) => "CLEAR {server.name} {burn_in}\n"
@@ -58,10 +58,10 @@ pub type Workload = first_burn_ins | retests | clears
 pub fn Workload.random_request(self, is_result: Bool) -> Request {
   server: Server = if Sim.below(5) == 0 { :s2 } else { :s1 }
   match self {
-    :first_burn_ins if is_result => :report(random_result(server, Sim.below(5) > 0), 1)
+    :first_burn_ins if is_result => :report(random_result(server, Sim.below(5) > 0), none)
     :first_burn_ins => if Sim.below(4) == 0 { :rework } else { :verdict(server, 1) }
     :retests if is_result =>
-      :report(random_result(server, Sim.below(3) == 0), sim.one_of([1, 1, 2]))
+      :report(random_result(server, Sim.below(3) == 0), sim.one_of([none, some(1), some(2)]))
     :retests => match Sim.below(6) {
       0 => :verdict(server, 2)
       1 => :status(server)
@@ -72,7 +72,7 @@ pub fn Workload.random_request(self, is_result: Bool) -> Request {
         technician: sim.one_of(Technician.all),
       })
     }
-    :clears if is_result => :report(random_result(server, Sim.below(8) > 0), 1)
+    :clears if is_result => :report(random_result(server, Sim.below(8) > 0), none)
     :clears => if Sim.below(2) == 0 { :clear(server, 1) } else { :status(server) }
   }
 }
@@ -94,7 +94,8 @@ pub const audit: List<Request> = [
 // Runs a request, and returns its reply.
 pub fn reply(edit history: History, request: Request, required: [Test] = usual_tests) -> Text {
   match request {
-    :report(result, burn_in) => {
+    :report(result, number) => {
+      burn_in = history.burn_in_of(result, number)
       if burn_in > history.current(result.server) { return unopened }
       history.results.push((result, burn_in))
       "OK {history.results.size}\n"
@@ -113,6 +114,11 @@ pub fn reply(edit history: History, request: Request, required: [Test] = usual_t
 
 pub fn History.current(self, server: Server) -> Int {
   @openings.filter(opening => opening.server == server).map(opening => opening.burn_in).max() else 1
+}
+
+// With no number, a failure belongs to the current burn-in, and a pass to the first.
+pub fn History.burn_in_of(self, result: Result, number: Int?) -> Int {
+  number else (if result.has_passed { 1 } else { @current(result.server) })
 }
 
 fn History.retest(edit self, retest: Retest) -> Text {

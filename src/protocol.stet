@@ -3,7 +3,7 @@ part protocol_proofs
 
 import ./engine { Reply, Request }
 import ./results { BurnIn, BurnInNumber, Citation, Name, Outcome, Report, Retest, Serial }
-import ./verdicts { Due, Page, QueuePage, Verdict }
+import ./verdicts { Book, Due, History, Page, Plan, QueuePage, Verdict }
 
 pub const max_line_size = 1_024
 

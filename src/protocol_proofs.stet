@@ -104,6 +104,41 @@ pub proof fn serial_in_any_case_names_one_server(line: [u8], other_line: [u8]) {
   }
 }
 
+// ## What a line does to its server
+
+// Once a FAIL has been recorded, STATUS says that its server has failed, unless the line named an
+// earlier burn-in.
+pub proof fn recorded_failure_stops_its_server(
+  line: [u8],
+  request: Request,
+  history: History,
+  book_after: Book,
+  plan: Plan,
+) {
+  require parse(line) == request, book_after.summarizes(engine.extended(history, [request]))
+
+  words = line.word_list()
+  was_recorded = engine.extended(history, [request]).results.size > history.results.size
+  claim if was_recorded and words[3] == "FAIL" and server_in(request) is some(serial) {
+    current = book_after.current_burn_in(serial)
+    book_after.verdict(current, plan) is :failed(_)
+      or (words.size == 6 and words[5].parse_digits(10) is some(named) and named < current.number)
+  }
+}
+
+// A PASS with no number adds no result to a retest, and a burn-in is judged only by its own.
+pub proof fn unnumbered_pass_never_counts_for_a_retest(
+  line: [u8],
+  request: Request,
+  history: History,
+) {
+  require parse(line) == request, line.word_list() is [_, _, _, outcome, _] and outcome == "PASS"
+
+  claim every report in engine.extended(history, [request]).results {
+    report.burn_in_number == 1 or history.results.has(report)
+  }
+}
+
 // ## Replies
 
 spec fn citation_line(start: [u8], citation: Citation) -> [u8] {
