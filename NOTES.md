@@ -1,7 +1,7 @@
 # Notes
 
 ## Open questions
-- Should a burn-in that has failed be clearable? The ticket for `CLEAR` says that a burn-in's results stop counting, and makes no exception for a failure. But SPEC.md and rule 1 say that a failure is final, and the ticket doesn't lift that. So such a `CLEAR` gets `REFUSED c` and changes nothing. A server that was failed by another's result needs a `RETEST`, and stays on the rework list.
+None.
 
 ## Rules that must always hold
 1. A burn-in with a failure is failed, and stays failed whatever arrives later, even a `CLEAR`.
@@ -15,6 +15,8 @@
 9. A result is recorded only if every earlier one on its connection is, so a pass never overtakes a failure that was sent before it.
 10. After a burn-in is cleared, it passes only on results received since, and its verdict cites one of those. That holds for any list of required tests.
 11. A `CLEAR` changes no other burn-in's verdict.
+12. Right after a `FAIL` is recorded, its server's current burn-in is failed, unless that `FAIL` named an earlier burn-in.
+13. A `PASS` with no number never counts toward a retest.
 
 ## Other rules
 - A failure that arrives after a pass fails the burn-in, so "passed" means "passed on what has arrived so far".
@@ -25,6 +27,7 @@
 - The pass of a test that isn't required is acknowledged and kept, and counts if that test is later required, unless its burn-in has been cleared since.
 - A repeated result gets a new number, but a verdict goes on citing the earlier one, unless that was cleared.
 - Nothing records who sent a `CLEAR`, and no reply shows that a burn-in was cleared.
+- A server that was failed by another's result stays on the rework list, even after a `RETEST`.
 - A burn-in number may have leading zeros, which replies leave out.
 - A server that fails burn-in 999 can't be retested, and stays in the queue.
 - A result that didn't get `OK`, or a `RETEST` or `CLEAR` that got `ERR down` or no reply, may still have been saved, and then it counts. One that got `ERR unopened` never does.

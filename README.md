@@ -37,7 +37,7 @@ A server's burn-ins are numbered from 1 to 999. Burn-in 1 is always open, and th
 
 | Request | Reply |
 |-|-|
-| `RESULT serial test PASS node n`, or with `FAIL` | `OK number`, once it's on disk. All results are numbered in the order received. The result belongs to burn-in n alone, or to burn-in 1 if n is left out |
+| `RESULT serial test PASS node n`, or with `FAIL` | `OK number`, once it's on disk. All results are numbered in the order received. The result belongs to burn-in n alone. If n is left out, a `PASS` belongs to burn-in 1, and a `FAIL` to the burn-in that's current when it's received |
 | `RETEST serial n technician` | Opens burn-in n if n-1 is current and has failed, and replies `OPENED n technician` once that's on disk. If an earlier `RETEST` opened it, the reply is that one's. Otherwise it's `REFUSED c`, where c is the current burn-in |
 | `CLEAR serial n` | Starts burn-in n over, and replies `CLEARED n` once that's on disk. Its results so far stop counting, even for tests that aren't required yet. It keeps its number and its opener. If it isn't open, or **has failed**, nothing changes and the reply is `REFUSED c` |
 | `VERDICT serial n` | Burn-in n's verdict, or burn-in 1's if n is left out: `FAILED number test node` or `PASSED number test node`, which cite the deciding result, or `PENDING` and the missing tests. It's `REFUSED c` if that burn-in isn't open |
@@ -49,7 +49,9 @@ A server's burn-ins are numbered from 1 to 999. Burn-in 1 is always open, and th
 
 A serial number, a test, a node or a technician is 1 to 64 printable ASCII characters, with no spaces. Serial numbers ignore case.
 
-`ERR bad` answers a line that isn't a request, and `ERR unopened` a result for a burn-in that isn't open. `ERR down` means that the collector can't save, as when its disk is full. Each closes the connection. **A node must reconnect and resend, in order, every result that didn't get `OK`.** Sending a `RETEST` twice is harmless, and so is a result unless a `CLEAR` came in between. But a line that got `ERR bad` will get it again, so it has to be corrected first. A result that got `ERR unopened` will count if it's sent again once that burn-in is open, so check its burn-in number first.
+`ERR bad` answers a line that isn't a request, and `ERR unopened` a result for a burn-in that isn't open. `ERR down` means that the collector can't save, as when its disk is full. Each closes the connection. **A node must reconnect and resend, in order, every result that didn't get `OK`.** Sending a `RETEST` twice is harmless, and so is a numbered result unless a `CLEAR` came in between. But a line that got `ERR bad` will get it again, so it has to be corrected first. A result that got `ERR unopened` will count if it's sent again once that burn-in is open, so check its burn-in number first.
+
+**Nodes should send the burn-in number.** An old `FAIL` with no number that arrives after a `RETEST`, late or resent, fails the new burn-in, and the server then needs another `RETEST`.
 
 **Each `CLEAR` acts afresh, so one that's sent again also clears what has arrived in between.** It goes by when a result arrives, and not by when the test ran. A late or resent result from the wrong hardware counts if it arrives afterward, so stop or correct that node first. A burn-in that has failed takes a `RETEST`, even if the failure was another server's.
 
@@ -59,6 +61,7 @@ A serial number, a test, a node or a technician is 1 to 64 printable ASCII chara
 - At about three quarters of its memory, every result, `RETEST` and `CLEAR` gets `ERR down`. That memory is the container's or the machine's, unless you set a limit such as `STET_MEMORY=2G`.
 - SIGTERM stops it cleanly. Do that before an upgrade, since after a crash only the same build will load the data. The same goes for a stop that logs `couldn't save a last snapshot`, as on a full disk, even though it exits with 0. Then mend the disk, and start and stop the same build again.
 - Data from before there were retests loads as burn-in 1. A build from then can still load the data after a clean stop, but only until the first `RETEST` opens a burn-in. After that it exits with 4. The same goes for a build from before `CLEAR`, once a burn-in has been cleared.
+- Earlier builds gave every `FAIL` with no number to burn-in 1. Those that they recorded stay there.
 - Copy the data only after a clean stop. A copy from a running or crashed collector that's cut short may load without its last results, and without an error.
 - Once it has data, set `DATA_THERE=1`, so that a mistyped `--data` can't start it with no failures on record.
 
@@ -67,6 +70,7 @@ The proofs are about the results on record. A `FAIL` that got an `ERR` or no rep
 
 These are proved of the code that decides the replies (src/engine.stet), for every sequence of results, retests, clearings and questions, and every list of required tests:
 - Each result for an open burn-in gets the next number, and each answer reflects just the results, openings and clearings before it.
+- A `FAIL` with no number always gets the next number, as a result of the burn-in that's current at that point.
 - A result for a burn-in that isn't open changes nothing, and nothing after it in its batch is run.
 - A `RETEST` opens a burn-in exactly when the one before it is current and has failed. The new one starts with every test missing. The reply names the first technician to open it, or else gives the current burn-in.
 - A `CLEAR` is done exactly when its burn-in is open and hasn't failed, and then every test is missing. Otherwise it changes nothing. It takes no result number, and leaves other burn-ins' verdicts, the technicians' names, the rework list and the queue as they were.
@@ -83,6 +87,7 @@ These are proved of the code that decides the replies (src/engine.stet), for eve
 These are proved of reading one line and writing one reply (src/protocol.stet):
 - A line is accepted exactly when it's one of the requests above, and is read as that request. One whose outcome is `FAIL` is never read as a pass.
 - Two requests name the same server exactly when their serial numbers match, ignoring case.
+- Right after a `FAIL` line is recorded, its server's current burn-in is failed, unless the line named an earlier one. A `PASS` with no number adds no result to any burn-in but the first.
 - Each reply in the table is written as shown there. Only a pass begins with `PASSED` and a space, and only a result's acknowledgment with `OK` and a space.
 
 The proofs don't cover the connections (src/clients.stet), the storage engine (Stet's server/state_machine), or the call between them. So these are only tested:

@@ -5,14 +5,21 @@ part engine_proofs
 import bytes { Bytes }
 import error
 import server/state_machine
-import ./results { BurnIn, BurnInNumber, Name, Report, Retest, Serial }
+import ./results { BurnIn, BurnInNumber, Name, Report, Retest, Serial, UnnumberedFailure }
 import ./verdicts { Book, History, Page, Plan, QueuePage, Verdict }
 
 // The engine wants a type for refusals, but a Batch is never refused as a whole.
 pub data Refusal {}
 
 pub type Query = verdict(BurnIn) | status(Serial) | rework(skip: Size) | queue(after: Size)
-pub type Request = report(Report) | retest(Retest) | clear(BurnIn) | query(Query)
+
+pub type Request =
+  | report(Report)
+  // This isn't a kind of Report, since in earlier builds' logs one with no number means burn-in 1.
+  | unnumbered_failure(UnnumberedFailure)
+  | retest(Retest)
+  | clear(BurnIn)
+  | query(Query)
 
 pub type Reply =
   | saved(number: Int)
@@ -68,6 +75,16 @@ fn answer(book: Book, plan: Plan, query: Query) -> Reply {
   }
 }
 
+fn run_unnumbered_failure(edit book: Book, failure: UnnumberedFailure) -> Reply {
+  :saved(book.record(Report {
+    serial: failure.serial,
+    test_name: failure.test_name,
+    outcome: :failed,
+    node: failure.node,
+    burn_in_number: book.current_number(failure.serial),
+  }))
+}
+
 // The reply goes by who has opened the burn-in, so a request that's sent again gets the same one.
 fn run_retest(edit book: Book, retest: Retest) -> Reply {
   book.retest(retest)
@@ -94,6 +111,7 @@ fn execute(edit book: Book, plan: Plan, batch: Batch) -> List<Reply> {
     replies.push(match request {
       :report(report) if book.is_open(report.burn_in()) => :saved(book.record(report))
       :report(_) => :unopened
+      :unnumbered_failure(failure) => run_unnumbered_failure(edit book, failure)
       :retest(retest) => run_retest(edit book, retest)
       :clear(burn_in) => run_clear(edit book, burn_in)
       :query(query) => answer(book, plan, query)

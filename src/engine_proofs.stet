@@ -7,6 +7,7 @@ pub spec fn extended(history: History, requests: [Request]) -> History {
   earlier = extended(history, requests[..requests.size - 1])
   match last {
     :report(report) => earlier.after_report(report)
+    :unnumbered_failure(failure) => earlier.after_unnumbered_failure(failure)
     :retest(retest) => earlier.after_retest(retest)
     :clear(burn_in) => earlier.after_clear(burn_in)
     :query(_) => earlier
@@ -35,6 +36,7 @@ spec fn is_right_reply(reply: Reply, request: Request, history: History, plan: P
     :report(report) if history.is_open(report.burn_in()) =>
       reply is :saved(number) and number == history.results.size + 1
     :report(_) => reply is :unopened
+    :unnumbered_failure(_) => reply is :saved(number) and number == history.results.size + 1
     // The reply names whoever opened the burn-in, by this request or an earlier one.
     :retest(retest) => match history.after_retest(retest).opener(retest.burn_in) {
       some(technician) => reply == :opened(retest.burn_in.number, technician)

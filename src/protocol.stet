@@ -2,7 +2,9 @@
 part protocol_proofs
 
 import ./engine { Reply, Request }
-import ./results { BurnIn, BurnInNumber, Citation, Name, Outcome, Report, Retest, Serial }
+import ./results {
+  BurnIn, BurnInNumber, Citation, Name, Outcome, Report, Retest, Serial, UnnumberedFailure,
+}
 import ./verdicts { Book, Due, History, Page, Plan, QueuePage, Verdict }
 
 pub const max_line_size = 1_024
@@ -22,10 +24,15 @@ pub fn parse(line: [u8]) -> Request? {
       and words.size > 3
       and words[0] != "RETEST"
       and words[3] == "FAIL" {
-    request is :report(report) and report.outcome is :failed
+    request is :report(Report { outcome: :failed, .. }) | :unnumbered_failure(_)
   }
 
   match (try line.utf8()).words().list() {
+    ["RESULT", serial, test_name, "FAIL", node] => :unnumbered_failure(UnnumberedFailure {
+      serial: try parse_serial(serial),
+      test_name: try Name.of(test_name),
+      node: try Name.of(node),
+    })
     ["RESULT", serial, test_name, outcome, node] =>
       :report(try parse_report(serial, test_name, outcome, node, 1))
     ["RESULT", serial, test_name, outcome, node, number] =>

@@ -1,16 +1,18 @@
 test "a result's serial number is read in capitals, and its other names as they are" {
-  expect parse("RESULT sn-1a Disk FAIL rack4/b") is some(:report(report))
+  expect parse("RESULT sn-1a Disk FAIL rack4/b 1") is some(:report(report))
     and report == Report { serial: "SN-1A", test_name: "Disk", outcome: :failed, node: "rack4/b" }
+  expect parse("RESULT sn-1a Disk FAIL rack4/b") is some(:unnumbered_failure(failure))
+    and failure == UnnumberedFailure { serial: "SN-1A", test_name: "Disk", node: "rack4/b" }
 }
 
 test "a name has 1 to 64 printable ASCII characters" {
-  longest = "x".repeat(64)
-  expect parse("RESULT {longest} {longest} PASS {longest}") is not none
+  (longest, outcome) = ("x".repeat(64), each("PASS", "FAIL"))
+  expect parse("RESULT {longest} {longest} {outcome} {longest}") is not none
 
   name = each("", "{longest}x", "é", "a\u{1b}b", "a\u{7f}")
-  expect parse("RESULT {name} disk PASS a") is none
-  expect parse("RESULT S1 {name} PASS a") is none
-  expect parse("RESULT S1 disk PASS {name}") is none
+  expect parse("RESULT {name} disk {outcome} a") is none
+  expect parse("RESULT S1 {name} {outcome} a") is none
+  expect parse("RESULT S1 disk {outcome} {name}") is none
   expect parse("RETEST {name} 2 ann") is none
   expect parse("RETEST S1 2 {name}") is none
   expect parse("CLEAR {name} 1") is none

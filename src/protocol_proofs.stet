@@ -63,6 +63,13 @@ spec fn spells_request(words: [List<u8>], request: Request) -> Bool {
       and outcome == (if report.outcome is :passed { "PASS" } else { "FAIL" })
       and report.node == node
       and spells_optional_number(words, 5, report.burn_in_number, if_absent: 1)
+      and (words.size == 6 or outcome == "PASS")
+    :unnumbered_failure(failure) => words is [verb, serial, test_name, outcome, node]
+      and verb == "RESULT"
+      and is_in_capitals(failure.serial, serial)
+      and failure.test_name == test_name
+      and outcome == "FAIL"
+      and failure.node == node
     :retest(retest) => words is [verb, serial, digits, technician]
       and verb == "RETEST"
       and is_in_capitals(retest.burn_in.serial, serial)
@@ -90,6 +97,7 @@ spec fn spells_request(words: [List<u8>], request: Request) -> Bool {
 spec fn server_in(request: Request?) -> Serial? {
   match request {
     some(:report(report)) => report.serial
+    some(:unnumbered_failure(failure)) => failure.serial
     some(:retest(retest)) => retest.burn_in.serial
     some(:clear(burn_in) | :query(:verdict(burn_in))) => burn_in.serial
     some(:query(:status(serial))) => serial

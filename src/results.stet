@@ -37,6 +37,9 @@ pub Report is Bytes
 
 pub fn Report.burn_in(self) -> BurnIn { BurnIn { serial: @serial, number: @burn_in_number } }
 
+// A FAIL whose line has no burn-in number. It belongs to the burn-in that's current when it's run.
+pub data UnnumberedFailure { serial: Serial, test_name: Name, node: Name }
+
 // A technician's request to open a burn-in.
 pub data Retest { burn_in: BurnIn, technician: Name }
 

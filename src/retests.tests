@@ -5,7 +5,7 @@ import ./scenes { Stop, restart, send, with_server }
 
 with scenarios
 
-test "burn-in 1 is always open, and is the one that's meant without a number" {
+test "burn-in 1 is always open, and is the one that a pass or a VERDICT means without a number" {
   with_server(() => {
     expect send("a", "VERDICT S1 1\nVERDICT S1 2\n") == "PENDING memory disk\nREFUSED 1\n"
     expect send("a", "RESULT S1 disk PASS a 1\nRESULT S1 memory PASS a\n") == "OK 1\nOK 2\n"
@@ -58,7 +58,7 @@ test "STATUS gives the current burn-in's verdict, which an earlier one's results
     expect send("desk", "STATUS s1\n") == "BURNIN 2 PENDING memory disk\n"
 
     expect send("b", "RESULT S1 disk PASS b 2\nRESULT S1 memory PASS b 2\n") == "OK 3\nOK 4\n"
-    expect send("a", "RESULT S1 memory FAIL a\n") == "OK 5\n"
+    expect send("a", "RESULT S1 memory FAIL a 1\n") == "OK 5\n"
     expect send("desk", "STATUS s1\n") == "BURNIN 2 PASSED 4 memory b\n"
 
     restart(each(Stop.all), "memory,disk,fan")
@@ -128,7 +128,7 @@ test "a server leaves the queue when it's retested, and joins at the end if it f
   with_server(() => {
     expect send("a", "QUEUE\nRESULT S1 disk FAIL a\nRESULT S2 fan FAIL a\n")
       == "END 0\nOK 1\nOK 2\n"
-    expect send("a", "RETEST S1 2 ann\nRESULT S1 memory FAIL a\n") == "OPENED 2 ann\nOK 3\n"
+    expect send("a", "RETEST S1 2 ann\nRESULT S1 memory FAIL a 1\n") == "OPENED 2 ann\nOK 3\n"
     restart(stop)
     expect send("b", "QUEUE\n") == "DUE S2 1 2 fan a\nEND 2\n"
 

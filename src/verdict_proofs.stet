@@ -30,6 +30,19 @@ pub spec fn History.after_report(self, report: Report) -> History {
   History { ..self, results: @results + [report] }
 }
 
+// A failure with no number is a result of the burn-in that's current when it's received.
+pub spec fn History.after_unnumbered_failure(self, failure: UnnumberedFailure) -> History {
+  current = @current_number(failure.serial)
+  if current > 999 { return self }  // No Book has such a history.
+  @after_report(Report {
+    serial: failure.serial,
+    test_name: failure.test_name,
+    outcome: :failed,
+    node: failure.node,
+    burn_in_number: current,
+  })
+}
+
 // A burn-in opens only if the one before it is current and has failed.
 pub spec fn History.after_retest(self, retest: Retest) -> History {
   serial = retest.burn_in.serial

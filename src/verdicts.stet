@@ -5,7 +5,9 @@ part snapshots, verdict_lemmas, verdict_proofs
 import bytes { Bytes }
 import sorted { SortedMap }
 import server/state_machine { InRows }
-import ./results { BurnIn, BurnInNumber, Citation, Name, Outcome, Report, Retest, Serial }
+import ./results {
+  BurnIn, BurnInNumber, Citation, Name, Outcome, Report, Retest, Serial, UnnumberedFailure,
+}
 
 const page_size = 1_000
 
