@@ -1,7 +1,7 @@
 // The cases of the ticket about failures that went unseen, in its order. Its case 7 is the last
 // test in startup.tests.
-import server/scenarios { close }
-import ./scenes { Stop, expect_exchange, restart, send, with_server }
+import server/scenarios { checkpoint, close }
+import ./scenes { Stop, expect_exchange, is_printable, restart, send, with_server }
 
 with scenarios
 
@@ -48,11 +48,30 @@ fn after_restart(stop: Stop) {
   expect_exchange("REWORK", "Q / END 1")
 }
 
+fn expect_one_log_line(since: scenarios.Checkpoint, error: Str, refused: Str) {
+  expect since.log_lines() is [line]
+    and is_printable(line)
+    and [error, "127.0.0.1", refused].all(part => line.contains(part))
+}
+
+fn refused_failures() {
+  for (node, error) in [("räck", "ERR bad"), ("r 2", "ERR unopened")] {
+    since = checkpoint()
+    expect send("refused", "RESULT SN1 disk FAIL {node}\n") == "{error}\n"
+    expect_one_log_line(since, error, "RESULT SN1 disk FAIL r")
+  }
+
+  since = checkpoint()
+  expect send("asker", "VERDICT SN1 2\n") == "REFUSED 1\n"
+  expect since.log_lines().is_empty()
+}
+
 test "no failure goes unseen" {
   with_server(() => {
     failing_the_retest()
     sent_together()
     after_restart(each(Stop.all))
     after_restart(:clean)
+    refused_failures()
   })
 }

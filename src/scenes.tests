@@ -23,6 +23,8 @@ pub fn expect_exchange(request: Str, reply: Str) {
   expect send("first", "{request}\n") == "{reply.replace(" / ", "\n")}\n"
 }
 
+pub fn is_printable(text: Str) -> Bool { text.bytes.all(byte => ' ' <= byte <= '~') }
+
 // A clean stop leaves the results in a snapshot, and the other two leave them in the log.
 pub type Stop = clean | killed | power_failure
 
