@@ -1,0 +1,88 @@
+// What the log says about the lines that get `ERR bad` or `ERR unopened`.
+import tasks
+import server/scenarios { checkpoint, kill, set_disk_fault, start }
+import ./scenes { is_printable, send, with_server }
+
+with scenarios
+
+// The one log line since the checkpoint has to give back the refused line's exact bytes.
+fn expect_logged(since: scenarios.Checkpoint, error: Str, refused: [u8]) {
+  expect since.log_lines().size == 1
+  logged = since.log_lines()[0]
+  expect is_printable(logged)
+  expect logged.split('"').list() is [start, its_error, client, line, ""]
+    and start == "refused a line error="
+    and its_error == error
+    and client == " client=127.0.0.1 line="
+    and line.bytes.percent_decode() == refused
+}
+
+// A turn has 64 requests, so the refused line may be anywhere in the first two.
+type EarlierCount = Int where 0 <= it <= 130
+
+// Each of these is accepted, even the result for a later burn-in.
+fn accepted_lines(count: EarlierCount) -> Text {
+  lines: List<Text> = ["RESULT S disk FAIL a", "RETEST S 2 ann", "RESULT S disk PASS a 2", "QUEUE"]
+  List.filled_by(count, i => "{lines[if i == 100 { 3 } else { i % 3 }]}\n").join("")
+}
+
+// Sends the line amid others, and expects its error to be the last reply and the only one logged.
+fn expect_refused(earlier_count: EarlierCount, line: [u8], error: Str) {
+  with_server(() => {
+    since = checkpoint()
+    later = "RESULT LATER disk FAIL a 2\nlater\n"
+    input = concat([accepted_lines(earlier_count), line, "\r\n", later])
+    expect scenarios.write_bytes("node", input, 10s).bytes().ends_with("{error}\n")
+    expect_logged(since, error, line)
+  })
+}
+
+type Junk = List<u8> where it.size <= 1_000
+
+test "a bad line is logged once, whatever its bytes" (earlier_count: EarlierCount, junk: Junk) {
+  expect_refused(earlier_count, concat(["?", junk.filter(byte => byte != '\n')]), "ERR bad")
+}
+
+test "a result for an unopened burn-in is logged once, as it was sent" (count: EarlierCount) {
+  line = each("RESULT sn1 disk FAIL a 2", " RESULT\tS  \"%41\\ PASS\ra 003 ")
+  expect_refused(count, line, "ERR unopened")
+}
+
+test "the longest line is logged whole, even if every byte has to be escaped" {
+  expect_refused(0, List.filled(1_022, each(u8(0), '\r', '"', '%', '\\', 127, 255)), "ERR bad")
+}
+
+test "a blank line is logged" { expect_refused(0, "", "ERR bad") }
+
+test "a line over the limit is logged as too long" {
+  with_server(() => {
+    since = checkpoint()
+    expect send("node", "STATUS S\n{"x".repeat(1_025)}{each("", "\n")}").ends_with("ERR bad\n")
+    expect since.log_lines() == [`refused a line that's too long error="ERR bad" client=127.0.0.1`]
+  })
+}
+
+test "nodes that are refused together each get their own line in the log" {
+  with_server(() => {
+    set_disk_fault(:slow(100ms))  // so that they share rounds
+    since = checkpoint()
+    lines = List.filled_by(20, i => "RESULT S{i} disk FAIL a {i % 2 * 2}")
+    replies = tasks.map_index(20, i => send("node-{i}", "{accepted_lines(i)}{lines[i]}\n"))
+    expect since.log_lines().size == 20
+    for i, line in lines {
+      error = if i % 2 == 0 { "ERR bad" } else { "ERR unopened" }
+      expect replies[i].ends_with("{error}\n")
+      expect since.log_lines().any(logged => logged.contains(error) and logged.contains(line))
+    }
+  })
+}
+
+test "a refusal isn't logged again when the data is loaded" {
+  with_server(() => {
+    expect send("node", "RESULT S1 disk FAIL a 2\n") == "ERR unopened\n"
+    kill()
+    since = checkpoint()
+    start([])
+    expect not since.was_logged("ERR")
+  })
+}
