@@ -57,6 +57,10 @@ A serial number, a test, a node or a technician is 1 to 64 printable ASCII chara
 
 ## Running it
 - It serves 4,000 connections at once, and further ones wait. Allow it a few more open files than that.
+- Each `ERR bad` and `ERR unopened` writes one line to the log, which is standard error. Watch for them, since that node may be stuck with a `FAIL` that doesn't count. A byte that isn't printable ASCII is written as `%` and two hex digits, and so are `%`, `"` and `\`. A line over 1,024 bytes is just called too long.
+
+      refused a line error="ERR bad" client="10.0.4.7" line="RESULT SN1 disk FAIL r%C3%A4ck"
+
 - Nothing is ever deleted, and a `CLEAR` frees no room. A million servers with three tests each took 590 MB of memory at the peak, 160 MB of disk, and 2 s each to load and to stop. A stop needs room on the disk for a second copy.
 - At about three quarters of its memory, every result, `RETEST` and `CLEAR` gets `ERR down`. That memory is the container's or the machine's, unless you set a limit such as `STET_MEMORY=2G`.
 - SIGTERM stops it cleanly. Do that before an upgrade, since after a crash only the same build will load the data. The same goes for a stop that logs `couldn't save a last snapshot`, as on a full disk, even though it exits with 0. Then mend the disk, and start and stop the same build again.
@@ -98,6 +102,7 @@ The proofs don't cover the connections (src/clients.stet), the storage engine (S
 - That a failure outlasts a restart with another list of tests.
 - That a clean stop saves a snapshot, even with full memory or a slow disk, and that an earlier build's data loads.
 - That the collector won't start on data that's damaged or in use, or with `DATA_THERE=1` on none. But after a crash, a log that's cut short or whose last record is damaged looks like an interrupted write. The collector then starts without that part, so a failed or cleared burn-in can be passed again.
+- That each `ERR bad` and `ERR unopened` is logged once, in printable ASCII, and that a log that nobody reads holds nothing up.
 - The limits on lines, slow clients and connections, the `ERR` replies, and shutdown.
 
 A few things that only a bug could break are checked at run time, such as that the engine answers every batch. If one fails, the collector stops.

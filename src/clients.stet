@@ -1,11 +1,14 @@
 // Serves all connections in one event loop. Each round takes the requests that have arrived, runs
 // them together so that they share one wait for the disk, and sends the replies.
+import addr { Addr }
 import conns { Conns }
 import net
+import sockets
 import streams
 import tasks
 import ./engine { Batch, BatchOutcome, Request }
 import ./protocol
+import ./refusals
 
 const limits: conns.Limits = conns.Limits {
   max_unsent_bytes: 64 << 10,
@@ -25,6 +28,7 @@ const shutdown_timeout = 4s  // how long clients have to read their last replies
 type ClientId = Int
 
 type Client {
+  address: Addr?,  // none if the connection was reset before it was accepted
   lines: streams.LineReader = streams.LineReader.new_fail_fast(protocol.max_line_size),
   unread: List<u8> = [],
   has_finished_sending: Bool = false,
@@ -33,24 +37,39 @@ type Client {
   held_output: Text = "",
 }
 
-// Why a client's turn ended.
-type TurnEnd = needs_input | used_up | end_of_input | bad_line
+// Why a client's turn ended. A bad line's bytes are none if it was too long to keep.
+type TurnEnd = needs_input | used_up | end_of_input | bad_line(List<u8>?)
+
+// The lines of the results that may get `ERR unopened`, by their places in a turn. Burn-in 1 is
+// always open, so most lines needn't be kept.
+type RefusableLines = Map<Int, List<u8>>
 
 // One client's part of a round. It has a place among the round's batches if it made any requests.
-data Turn { id: ClientId, batch_index: Size?, end: TurnEnd }
+data Turn { id: ClientId, batch_index: Size?, end: TurnEnd, refusable: RefusableLines }
 
 fn Client.is_ready(self) -> Bool { @wants_turn and @held_output.is_empty() }
 
 // Adds one turn's worth of the client's requests to `requests`.
-fn Client.read_requests(edit self, edit requests: List<Request>) -> TurnEnd {
-  for _ in 0..max_requests_per_turn {
+fn Client.read_requests(
+  edit self,
+  edit requests: List<Request>,
+  edit refusable: RefusableLines,
+) -> TurnEnd {
+  for position in 0..max_requests_per_turn {
     // A line with no ending is never run, since a broken connection may have cut it short.
-    has_line = @lines.next_from_buffer(edit @unread, ended: false) catch _ { return :bad_line }
+    has_line = @lines.next_from_buffer(edit @unread, ended: false) catch _ {
+      return :bad_line(none)
+    }
+
     if not has_line {
       return if @has_finished_sending { :end_of_input } else { :needs_input }
     }
 
-    request = protocol.parse(@lines.line()) else return :bad_line
+    request = protocol.parse(@lines.line()) else return :bad_line(@lines.line())
+    if request is :report(report) and report.burn_in_number > 1 {
+      refusable[position] = @lines.line()
+    }
+
     requests.push(request)
 
     // A page is large, so a turn has one at most.
@@ -99,7 +118,8 @@ fn Clients.handle_events(edit self) {
     match take event {
       :accepted(connection, _) => {
         @last_id += 1
-        if @connections.add(@last_id, take connection) { @active[@last_id] = Client {} }
+        address = Sockets.peer_address(connection)?.endpoint()?.address
+        if @connections.add(@last_id, take connection) { @active[@last_id] = Client { address } }
       }
       :data(id, bytes) => if edit @active.get(id) is some(client) {
         client.unread.append(bytes)
@@ -120,12 +140,12 @@ fn Clients.run_round(edit self) {
   var batches = List<Batch>(), turns = List<Turn>()
   for id, edit client in @active {
     if not client.is_ready() { continue }
-    var requests = List<Request>()
-    end = client.read_requests(edit requests)
+    var requests = List<Request>(), refusable: RefusableLines = Map()
+    end = client.read_requests(edit requests, edit refusable)
     if requests.is_empty() {
-      turns.push(Turn { id, batch_index: none, end })
+      turns.push(Turn { id, batch_index: none, end, refusable })
     } else {
-      turns.push(Turn { id, batch_index: batches.size, end })
+      turns.push(Turn { id, batch_index: batches.size, end, refusable })
       batches.push(Batch { requests })
     }
   }
@@ -145,7 +165,10 @@ fn Clients.finish_turn(edit self, turn: Turn, outcome: BatchOutcome) {
   match outcome {
     :replies(replies) => {
       for reply in replies { client.held_output.add(protocol.format(reply)) }
-      if replies.last() is some(:unopened) { return @close(turn.id) }
+      if replies.last() is some(:unopened) {
+        refusals.log(protocol.unopened, client.address, turn.refusable[replies.size - 1])
+        return @close(turn.id)
+      }
     }
     // Closing keeps a node's later results from running ahead of those that it has to resend.
     :down(failure) => {
@@ -158,7 +181,8 @@ fn Clients.finish_turn(edit self, turn: Turn, outcome: BatchOutcome) {
   match turn.end {
     :needs_input | :used_up => @send_held_output(turn.id)
     :end_of_input => @close(turn.id)
-    :bad_line => {
+    :bad_line(line) => {
+      refusals.log(protocol.bad_request, client.address, line)
       client.held_output.add(protocol.bad_request)
       @close(turn.id)
     }

@@ -11,6 +11,7 @@ pub const max_line_size = 1_024
 
 // Every error ends its connection.
 pub const bad_request: Str = "ERR bad\n"
+pub const unopened: Str = "ERR unopened\n"
 pub const unavailable: Str = "ERR down\n"
 
 pub fn parse(line: [u8]) -> Request? {
@@ -95,7 +96,7 @@ pub fn format(reply: Reply) -> Text {
 
   match reply {
     :saved(number) => "OK {number}\n"
-    :unopened => "ERR unopened\n"
+    :unopened => unopened
     :opened(number, technician) => "OPENED {number} {technician}\n"
     :cleared(number) => "CLEARED {number}\n"
     :refused(current) => "REFUSED {current}\n"

@@ -10,10 +10,9 @@ fn expect_logged(since: scenarios.Checkpoint, error: Str, refused: [u8]) {
   expect since.log_lines().size == 1
   logged = since.log_lines()[0]
   expect is_printable(logged)
-  expect logged.split('"').list() is [start, its_error, client, line, ""]
-    and start == "refused a line error="
-    and its_error == error
-    and client == " client=127.0.0.1 line="
+  beginning = "refused a line error=\"{error}\" client=\"127.0.0.1\" line=\""
+  expect logged.strip_prefix(beginning)?.strip_suffix("\"") is some(line)
+    and not line.has('"')
     and line.bytes.percent_decode() == refused
 }
 
@@ -58,7 +57,8 @@ test "a line over the limit is logged as too long" {
   with_server(() => {
     since = checkpoint()
     expect send("node", "STATUS S\n{"x".repeat(1_025)}{each("", "\n")}").ends_with("ERR bad\n")
-    expect since.log_lines() == [`refused a line that's too long error="ERR bad" client=127.0.0.1`]
+    expect since.log_lines()
+      == [`refused a line that's too long error="ERR bad" client="127.0.0.1"`]
   })
 }
 
