@@ -1,7 +1,7 @@
 // The cases of the ticket about failures that went unseen, in its order. Its case 7 is the last
 // test in startup.tests.
 import server/scenarios { checkpoint, close }
-import ./scenes { Stop, expect_exchange, is_printable, restart, send, with_server }
+import ./scenes { Stop, expect_exchange, is_printable, restart, send, send_and_finish, with_server }
 
 with scenarios
 
@@ -66,6 +66,14 @@ fn refused_failures() {
   expect since.log_lines().is_empty()
 }
 
+fn last_line_with_no_ending() {
+  since = checkpoint()
+  expect send_and_finish("RESULT N memory PASS r\nRESULT N disk PASS r\nRESULT N disk FAIL r")
+    == "OK 8\nOK 9\nERR bad\n"
+  expect send_and_finish("STATUS N\n") == "BURNIN 1 PASSED 9 disk r\n"
+  expect_one_log_line(since, "ERR bad", "RESULT N disk FAIL r")
+}
+
 test "no failure goes unseen" {
   with_server(() => {
     failing_the_retest()
@@ -73,5 +81,6 @@ test "no failure goes unseen" {
     after_restart(each(Stop.all))
     after_restart(:clean)
     refused_failures()
+    last_line_with_no_ending()
   })
 }

@@ -2,7 +2,7 @@
 import net
 import tasks
 import server/scenarios { send_sigterm, wait, write_bytes }
-import ./scenes { send, with_server }
+import ./scenes { read_to_end, send, with_server }
 
 with scenarios
 
@@ -56,12 +56,6 @@ fn connect_with_backlog() -> (net.Conn, Text) {
   socket.add("REWORK\n".repeat(40) + "RESULT S1 disk FAIL slow\n")
   Net.shutdown(socket)
   (socket, page.repeat(40) + "OK 201\n")
-}
-
-fn read_to_end(socket: net.Conn) -> List<u8> {
-  var received = List<u8>()
-  while socket.next() is some(chunk) { received.extend(chunk) }
-  received
 }
 
 test "a client that reads something within each minute gets all of its replies" {

@@ -1,5 +1,6 @@
 // What the tests of the running server share. They run the real main on a simulated network, disk
 // and clock.
+import net
 import server/scenarios { kill, power_loss, send_sigterm, start, write_bytes }
 import ./main
 
@@ -16,6 +17,20 @@ pub fn with_server(scenario: fn()) {
 // Sends text on the named connection, which stays open, and returns what comes back.
 pub fn send(connection: Str, text: Str) -> Text {
   write_bytes(connection, text, 10s).bytes().utf8_lossy()
+}
+
+pub fn read_to_end(socket: net.Conn) -> List<u8> {
+  var received = List<u8>()
+  while socket.next() is some(chunk) { received.extend(chunk) }
+  received
+}
+
+// Sends text on a new connection, finishes sending, and returns all that comes back.
+pub fn send_and_finish(text: Str) -> Text {
+  socket = net.connect("127.0.0.1", 8090)
+  socket.add(text)
+  Net.shutdown(socket)
+  read_to_end(socket).utf8_lossy()
 }
 
 // One line of a ticket's case, on the connection "first". A slash separates the reply's lines.
