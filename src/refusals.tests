@@ -1,7 +1,8 @@
 // What the log says about the lines that get `ERR bad` or `ERR unopened`.
+import net
 import tasks
-import server/scenarios { checkpoint, kill, set_disk_fault, start }
-import ./scenes { is_printable, send, with_server }
+import server/scenarios { checkpoint, kill, set_disk_fault, start, wait }
+import ./scenes { is_printable, read_to_end, send, send_and_finish, with_server }
 
 with scenarios
 
@@ -56,9 +57,45 @@ test "a blank line is logged" { expect_refused(0, "", "ERR bad") }
 test "a line over the limit is logged as too long" {
   with_server(() => {
     since = checkpoint()
-    expect send("node", "STATUS S\n{"x".repeat(1_025)}{each("", "\n")}").ends_with("ERR bad\n")
+    input = "STATUS S\n{"x".repeat(1_025)}{each("", "\n")}"
+    reply = if each(true, false) { send("node", input) } else { send_and_finish(input) }
+    expect reply.ends_with("ERR bad\n")
     expect since.log_lines()
       == [`refused a line that's too long error="ERR bad" client="127.0.0.1"`]
+  })
+}
+
+const last_line: Str = "RESULT N disk FAIL r 1\r\n"
+
+type Cut = Int where 0 <= it <= last_line.size
+
+test "wherever the input ends, all of it is answered or refused" (count: EarlierCount, cut: Cut) {
+  with_server(() => {
+    (since, socket) = (checkpoint(), net.connect("127.0.0.1", 8090))
+    socket.add("RESULT S disk PASS a\n".repeat(count) + last_line[..cut])
+    wait(each(0s, 1s))  // The end may arrive with the last bytes, or once they've been read.
+    Net.shutdown(socket)
+
+    is_whole = cut == last_line.size
+    is_refused = cut > 0 and not is_whole
+    acknowledgments = List.filled_by(if is_whole { count + 1 } else { count }, i => "OK {i + 1}\n")
+    expect read_to_end(socket).utf8_lossy()
+      == acknowledgments.join("") + (if is_refused { "ERR bad\n" } else { "" })
+    expect send("desk", "VERDICT N\n").starts_with("FAILED") == is_whole
+    if is_refused {
+      expect_logged(since, "ERR bad", last_line[..cut])
+    } else {
+      expect since.log_lines().is_empty()
+    }
+  })
+}
+
+test "any bytes after the last line ending are a bad line, even blank ones" {
+  rest = each(" ", "\r", "STATUS S", "STATUS S".pad_end(1_024))
+  with_server(() => {
+    since = checkpoint()
+    expect send_and_finish("QUEUE\n{rest}") == "END 0\nERR bad\n"
+    expect_logged(since, "ERR bad", rest)
   })
 }
 
