@@ -49,7 +49,7 @@ A server's burn-ins are numbered from 1 to 999. Burn-in 1 is always open, and th
 
 A serial number, a test, a node or a technician is 1 to 64 printable ASCII characters, with no spaces. Serial numbers ignore case.
 
-`ERR bad` answers a line that isn't a request, and `ERR unopened` a result for a burn-in that isn't open. `ERR down` means that the collector can't save, as when its disk is full. Each closes the connection. **A node must reconnect and resend, in order, every result that didn't get `OK`.** Sending a `RETEST` twice is harmless, and so is a numbered result unless a `CLEAR` came in between. But a line that got `ERR bad` will get it again, so it has to be corrected first. A result that got `ERR unopened` will count if it's sent again once that burn-in is open, so check its burn-in number first.
+`ERR bad` answers a line that isn't a request, or any bytes that are left after the last line ending when a client finishes sending. `ERR unopened` answers a result for a burn-in that isn't open. `ERR down` means that the collector can't save, as when its disk is full. Each closes the connection. **A node must reconnect and resend, in order, every result that didn't get `OK`.** Sending a `RETEST` twice is harmless, and so is a numbered result unless a `CLEAR` came in between. But a line that got `ERR bad` will get it again, so it has to be corrected first. A result that got `ERR unopened` will count if it's sent again once that burn-in is open, so check its burn-in number first.
 
 **Nodes should send the burn-in number.** An old `FAIL` with no number that arrives after a `RETEST`, late or resent, fails the new burn-in, and the server then needs another `RETEST`.
 

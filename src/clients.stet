@@ -28,7 +28,7 @@ const shutdown_timeout = 4s  // how long clients have to read their last replies
 type ClientId = Int
 
 type Client {
-  address: Addr?,  // none if the connection was reset before it was accepted
+  address: Addr?,
   lines: streams.LineReader = streams.LineReader.new_fail_fast(protocol.max_line_size),
   unread: List<u8> = [],
   has_finished_sending: Bool = false,
@@ -56,14 +56,16 @@ fn Client.read_requests(
   edit refusable: RefusableLines,
 ) -> TurnEnd {
   for position in 0..max_requests_per_turn {
-    // A line with no ending is never run, since a broken connection may have cut it short.
-    has_line = @lines.next_from_buffer(edit @unread, ended: false) catch _ {
+    has_line = @lines.next_from_buffer(edit @unread, ended: @has_finished_sending) catch _ {
       return :bad_line(none)
     }
 
     if not has_line {
       return if @has_finished_sending { :end_of_input } else { :needs_input }
     }
+
+    // A line with no ending is never run, since a broken connection may have cut it short.
+    if not @lines.line_with_ending().ends_with("\n") { return :bad_line(@lines.line_with_ending()) }
 
     request = protocol.parse(@lines.line()) else return :bad_line(@lines.line())
     if request is :report(report) and report.burn_in_number > 1 {
