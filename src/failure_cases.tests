@@ -1,5 +1,5 @@
-// The cases of the ticket about failures that went unseen, in its order. Its case 7 is the last
-// test in startup.tests.
+// The cases of the ticket about failures that went unseen, in its order. Its case 6 is
+// test/slow-reader.stet, and its case 7 is with the other old data in startup.tests.
 import server/scenarios { checkpoint, close }
 import ./scenes { Stop, expect_exchange, is_printable, restart, send, send_and_finish, with_server }
 

@@ -2,7 +2,7 @@
 import net
 import tasks
 import server/scenarios { send_sigterm, wait, write_bytes }
-import ./scenes { read_to_end, send, with_server }
+import ./scenes { fail_servers, read_to_end, send, with_server }
 
 with scenarios
 
@@ -39,13 +39,6 @@ test "a line that never ends is refused once it's too long" {
     reply = write_bytes("node", "x".repeat(1_025), 1s)
     expect reply.bytes() == "ERR bad\n" and reply.is_closed()
   })
-}
-
-// Fails this many servers with the longest serial numbers, and returns the reply to `REWORK`.
-fn fail_servers(count: Size) -> Text {
-  serials = List.filled_by(count, i => i.zero_pad(64))
-  _ = send("node", serials.map(serial => "RESULT {serial} disk FAIL a\n").join(""))
-  "{serials.join("\n")}\nEND {count}\n"
 }
 
 // Opens a connection that's owed far more replies than its socket can hold, and returns it with

@@ -40,6 +40,13 @@ pub fn expect_exchange(request: Str, reply: Str) {
 
 pub fn is_printable(text: Str) -> Bool { text.bytes.all(byte => ' ' <= byte <= '~') }
 
+// Fails this many servers with the longest serial numbers, and returns the reply to `REWORK`.
+pub fn fail_servers(count: Size) -> Text {
+  serials = List.filled_by(count, i => i.zero_pad(64))
+  _ = send("node", serials.map(serial => "RESULT {serial} disk FAIL a\n").join(""))
+  "{serials.join("\n")}\nEND {count}\n"
+}
+
 // A clean stop leaves the results in a snapshot, and the other two leave them in the log.
 pub type Stop = clean | killed | power_failure
 
