@@ -1,7 +1,7 @@
 # Notes
 
 ## Open questions
-None.
+- Should a client get five minutes, and not one, to show that it's reading? Rule 14 and the limit on clients that don't read clash for a client that reads very slowly, since TCP only reports reading in steps of about 100 KB. The limit is to stay unchanged, so it wins. A client that was 2 MB behind and read 1 KB a second was closed after a minute, though it meant to catch up later. At 3 KB a second, or 300 KB behind, it got everything.
 
 ## Rules that must always hold
 1. A burn-in with a failure is failed, and stays failed whatever arrives later, even a `CLEAR`.
@@ -17,6 +17,7 @@ None.
 11. A `CLEAR` changes no other burn-in's verdict.
 12. Right after a `FAIL` is recorded, its server's current burn-in is failed, unless that `FAIL` named an earlier burn-in.
 13. A `PASS` with no number never counts toward a retest.
+14. A client that keeps reading, and catches up within five minutes, gets every reply up to and including its error. The exceptions are a stop, and the open question above.
 
 ## Other rules
 - A failure that arrives after a pass fails the burn-in, so "passed" means "passed on what has arrived so far".
@@ -41,4 +42,5 @@ None.
 - After a crash, a data file that was cut short, as by an unfinished copy, looks like an interrupted write. The collector starts without the last results, openings and clearings, so a failed or cleared burn-in can be passed again.
 - Everyone on the network is trusted. Anyone who can connect can pass, fail, retest or clear a server, under any name. Clients can also use up memory, so that results get `ERR down`: 3,900 that each asked for many rework pages without reading them took 600 MB, and with pages of the queue, 1.9 GB.
 - A connection is closed after 10 minutes of silence, or once it has left replies waiting for a minute without reading any. The system only reports reading in large steps, so a client that's megabytes behind and reads a few KB a second may be closed too.
+- A connection that has had an error counts toward the 4,000 until its client closes it, or its eight minutes are up. It's then reset.
 - Once the collector is listening, it drops any output or log lines that aren't read in time, and goes on serving. That includes the lines about refusals. A stop gives the log's reader up to 5 s to take what's left.

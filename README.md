@@ -49,7 +49,9 @@ A server's burn-ins are numbered from 1 to 999. Burn-in 1 is always open, and th
 
 A serial number, a test, a node or a technician is 1 to 64 printable ASCII characters, with no spaces. Serial numbers ignore case.
 
-`ERR bad` answers a line that isn't a request, or any bytes that are left after the last line ending when a client finishes sending. `ERR unopened` answers a result for a burn-in that isn't open. `ERR down` means that the collector can't save, as when its disk is full. Each closes the connection. **A node must reconnect and resend, in order, every result that didn't get `OK`.** Sending a `RETEST` twice is harmless, and so is a numbered result unless a `CLEAR` came in between. But a line that got `ERR bad` will get it again, so it has to be corrected first. A result that got `ERR unopened` will count if it's sent again once that burn-in is open, so check its burn-in number first.
+`ERR bad` answers a line that isn't a request, or any bytes that are left after the last line ending when a client finishes sending. `ERR unopened` answers a result for a burn-in that isn't open. `ERR down` means that the collector can't save, as when its disk is full. Each ends the connection. **A node must reconnect and resend, in order, every result that didn't get `OK`.** Sending a `RETEST` twice is harmless, and so is a numbered result unless a `CLEAR` came in between. But a line that got `ERR bad` will get it again, so it has to be corrected first. A result that got `ERR unopened` will count if it's sent again once that burn-in is open, so check its burn-in number first.
+
+After an error, a client that keeps reading gets every earlier reply, the error and then the end of the connection. Whatever else it sends is discarded. It should then close its side, and the collector drops the connection eight minutes after the error if it hasn't. A stop, or a minute without reading, can end it sooner.
 
 **Nodes should send the burn-in number.** An old `FAIL` with no number that arrives after a `RETEST`, late or resent, fails the new burn-in, and the server then needs another `RETEST`.
 
@@ -95,7 +97,7 @@ These are proved of reading one line and writing one reply (src/protocol.stet):
 - Each reply in the table is written as shown there. Only a pass begins with `PASSED` and a space, and only a result's acknowledgment with `OK` and a space.
 
 The proofs don't cover the connections (src/clients.stet), the storage engine (Stet's server/state_machine), or the call between them. So these are only tested:
-- That the input is cut into the right lines, that each client gets its own replies in order, and that `ERR unopened` stops its later batches too.
+- That the input is cut into the right lines, that a last one with no ending is refused, that each client gets its own replies in order, and that `ERR unopened` stops its later batches too.
 - That acknowledged results, openings and clearings survive crashes, power failures and a failing disk, and that no result is saved without those before it on its connection.
 - That concurrent clients' answers fit a one-at-a-time order, whether they send single requests or batches, and while the disk fails and recovers.
 - That a page of the queue and a `RETEST` are about as quick with 100,000 servers in the queue as with a few thousand, and a `CLEAR` with a million on record.
@@ -103,6 +105,7 @@ The proofs don't cover the connections (src/clients.stet), the storage engine (S
 - That a clean stop saves a snapshot, even with full memory or a slow disk, and that an earlier build's data loads.
 - That the collector won't start on data that's damaged or in use, or with `DATA_THERE=1` on none. But after a crash, a log that's cut short or whose last record is damaged looks like an interrupted write. The collector then starts without that part, so a failed or cleared burn-in can be passed again.
 - That each `ERR bad` and `ERR unopened` is logged once, in printable ASCII, and that a log that nobody reads holds nothing up.
+- That a client that's behind in reading gets every reply up to its error, whatever it sends meanwhile.
 - The limits on lines, slow clients and connections, the `ERR` replies, and shutdown.
 
 A few things that only a bug could break are checked at run time, such as that the engine answers every batch. If one fails, the collector stops.

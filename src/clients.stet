@@ -25,6 +25,10 @@ const max_accepts_per_round = 256
 
 const shutdown_timeout = 4s  // how long clients have to read their last replies
 
+// How long a client has to read up to its error. It's promised five minutes, and its connection has
+// to end within ten, even if a round is waiting for the disk when this runs out.
+const drain_timeout = 8m
+
 type ClientId = Int
 
 type Client {
@@ -85,6 +89,8 @@ type Clients {
   connections: Conns<ClientId> = Conns<ClientId>.new(limits),
   // A client leaves this as soon as its connection begins to close.
   active: Map<ClientId, Client> = Map(),
+  // The connections that have had an error, and when each is to be dropped.
+  draining: Map<ClientId, MonotonicTime> = Map(),
   last_id: ClientId = 0,
 }
 
@@ -108,11 +114,27 @@ pub fn serve(socket: net.Conn) {
 fn Clients.gather(edit self, socket: net.Conn) {
   for _ in 0..max_accepts_per_round {
     newest_id = @last_id
-    timeout = if @active.any((_, client) => client.is_ready()) { 0s } else { forever }
+    until_next_drop = @drop_overdue()
+    timeout = if @active.any((_, client) => client.is_ready()) { 0s } else { until_next_drop }
     tasks.limit_waits(timeout, () => @connections.wait_and_accept([socket.id()]))
     @handle_events()
     if @last_id == newest_id { return }
   }
+}
+
+// Drops the draining connections whose time is up, and returns how long the next one has left.
+fn Clients.drop_overdue(edit self) -> Duration {
+  now = Clock.monotonic()
+  var until_next = forever
+  for id, deadline in @draining {
+    if deadline <= now {
+      @connections.abort(id)
+    } else {
+      until_next = min(until_next, deadline - now)
+    }
+  }
+
+  until_next
 }
 
 fn Clients.handle_events(edit self) {
@@ -133,7 +155,10 @@ fn Clients.handle_events(edit self) {
         client.wants_turn = true
       }
       :writable(id) => @send_held_output(id)
-      :closed(id, _) => _ = @active.swap_remove(id)
+      :closed(id, _) => {
+        _ = @active.swap_remove(id)
+        _ = @draining.swap_remove(id)
+      }
     }
   }
 }
@@ -169,14 +194,14 @@ fn Clients.finish_turn(edit self, turn: Turn, outcome: BatchOutcome) {
       for reply in replies { client.held_output.add(protocol.format(reply)) }
       if replies.last() is some(:unopened) {
         refusals.log(protocol.unopened, client.address, turn.refusable[replies.size - 1])
-        return @close(turn.id)
+        return @end_after_error(turn.id)
       }
     }
     // Closing keeps a node's later results from running ahead of those that it has to resend.
     :down(failure) => {
       Log.line("can't serve a request: {failure}")
       client.held_output.add(protocol.unavailable)
-      return @close(turn.id)
+      return @end_after_error(turn.id)
     }
   }
 
@@ -186,7 +211,7 @@ fn Clients.finish_turn(edit self, turn: Turn, outcome: BatchOutcome) {
     :bad_line(line) => {
       refusals.log(protocol.bad_request, client.address, line)
       client.held_output.add(protocol.bad_request)
-      @close(turn.id)
+      @end_after_error(turn.id)
     }
   }
 }
@@ -198,17 +223,32 @@ fn Clients.send_held_output(edit self, id: ClientId) {
   @connections.pause(id, client.wants_turn or not client.held_output.is_empty())
 }
 
-// Closes a connection once the client has been sent all of its replies.
-fn Clients.close(edit self, id: ClientId) {
-  client = @active.swap_remove(id) else panic("only an active client is closed")
+// Queues the last of a client's replies. Whatever it sends from now on is read and discarded.
+fn Clients.retire(edit self, id: ClientId) {
+  client = @active.swap_remove(id) else panic("only an active client is retired")
   @connections.set_max_unsent(id, Size.largest())  // There's no later chance to send these.
   _ = @connections.send(id, client.held_output)
   @connections.pause(id, false)
+}
+
+// Closes a connection once its replies have been handed to the system. If the client sends more
+// after that, the system resets the connection, and discards those that it still has.
+fn Clients.close(edit self, id: ClientId) {
+  @retire(id)
   @connections.close(id)
+}
+
+// A client goes on sending until it sees its error. So this ends only the sending side, and the
+// connection stays until the client ends its own, or `drain_timeout` has passed.
+fn Clients.end_after_error(edit self, id: ClientId) {
+  @retire(id)
+  @connections.shutdown(id)
+  @draining[id] = Clock.monotonic() + drain_timeout
 }
 
 fn Clients.close_all(edit self) {
   for id in @active.keys() { @close(id) }
+  for id, _ in @draining { @connections.close(id) }
   while not @connections.is_empty() and not tasks.is_canceled() {
     @connections.wait()
     @handle_events()

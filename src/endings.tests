@@ -87,8 +87,10 @@ test "a connection is dropped within ten minutes of its error, whatever its clie
       wait(30s)
     }
 
-    // It may take one write to learn that the other end has gone.
-    expect not (send_more(socket) and send_more(socket))
+    // It may take a write and a round trip to learn that the other end has gone.
+    _ = send_more(socket)
+    wait(1s)
+    expect not send_more(socket)
   })
 }
 
