@@ -44,9 +44,18 @@ type Client {
 // Why a client's turn ended. A bad line's bytes are none if it was too long to keep.
 type TurnEnd = needs_input | used_up | end_of_input | bad_line(List<u8>?)
 
-// The lines of the results that may get `ERR unopened`, by their places in a turn. Burn-in 1 is
-// always open, so most lines needn't be kept.
-type RefusableLines = Map<Int, List<u8>>
+// A turn's lines, in case one gets `ERR unopened` and has to be logged. Only a result for a later
+// burn-in can get that, so the others are left blank.
+type RefusableLines { bytes: List<u8> = [] }
+
+fn RefusableLines.add(edit self, request: Request, line: [u8]) {
+  if request is :report(report) and report.burn_in_number > 1 { @bytes.extend(line) }
+  @bytes.push('\n')
+}
+
+fn RefusableLines.at(self, position: Int) -> [u8] {
+  @bytes.split('\n').get(position) else panic("each request has a line")
+}
 
 // One client's part of a round. It has a place among the round's batches if it made any requests.
 data Turn { id: ClientId, batch_index: Size?, end: TurnEnd, refusable: RefusableLines }
@@ -59,7 +68,7 @@ fn Client.read_requests(
   edit requests: List<Request>,
   edit refusable: RefusableLines,
 ) -> TurnEnd {
-  for position in 0..max_requests_per_turn {
+  for _ in 0..max_requests_per_turn {
     has_line = @lines.next_from_buffer(edit @unread, ended: @has_finished_sending) catch _ {
       return :bad_line(none)
     }
@@ -72,10 +81,7 @@ fn Client.read_requests(
     if not @lines.line_with_ending().ends_with("\n") { return :bad_line(@lines.line_with_ending()) }
 
     request = protocol.parse(@lines.line()) else return :bad_line(@lines.line())
-    if request is :report(report) and report.burn_in_number > 1 {
-      refusable[position] = @lines.line()
-    }
-
+    refusable.add(request, @lines.line())
     requests.push(request)
 
     // A page is large, so a turn has one at most.
@@ -167,7 +173,7 @@ fn Clients.run_round(edit self) {
   var batches = List<Batch>(), turns = List<Turn>()
   for id, edit client in @active {
     if not client.is_ready() { continue }
-    var requests = List<Request>(), refusable: RefusableLines = Map()
+    var requests = List<Request>(), refusable = RefusableLines {}
     end = client.read_requests(edit requests, edit refusable)
     if requests.is_empty() {
       turns.push(Turn { id, batch_index: none, end, refusable })
@@ -193,7 +199,7 @@ fn Clients.finish_turn(edit self, turn: Turn, outcome: BatchOutcome) {
     :replies(replies) => {
       for reply in replies { client.held_output.add(protocol.format(reply)) }
       if replies.last() is some(:unopened) {
-        refusals.log(protocol.unopened, client.address, turn.refusable[replies.size - 1])
+        refusals.log(protocol.unopened, client.address, turn.refusable.at(replies.size - 1))
         return @end_after_error(turn.id)
       }
     }
