@@ -39,7 +39,6 @@
 - A blank line, or one over 1,024 bytes with its ending, is a bad line. A long one is refused without waiting for its end. The lines after a bad one aren't run.
 - A `FAIL` in a bad line, as with a node name that's too long or isn't ASCII, is logged but doesn't count, so the burn-in can still pass.
 - A connection that's reset or times out hasn't finished sending. Whatever it sent that wasn't run is dropped, with no error and no log line. Closing a connection with replies unread resets it.
-- After a crash, a data file that was cut short, as by an unfinished copy, looks like an interrupted write. The collector starts without the last results, openings and clearings, so a failed or cleared burn-in can be passed again.
 - Everyone on the network is trusted. Anyone who can connect can pass, fail, retest or clear a server, under any name. Clients can also use up memory, so that results get `ERR down`: 3,900 that each asked for many rework pages without reading them took 600 MB, and with pages of the queue, 1.9 GB.
 - A connection is closed after 10 minutes of silence, or once it has left replies waiting for a minute without reading any. The system only reports reading in large steps, so a client that's megabytes behind and reads a few KB a second may be closed too.
 - A connection that has had an error counts toward the 4,000 until its client closes it, or its eight minutes are up. It's then reset.

@@ -71,6 +71,18 @@ After an error, a client that keeps reading gets every earlier reply, the error 
 - Copy the data only after a clean stop. A copy from a running or crashed collector that's cut short may load without its last results, and without an error.
 - Once it has data, set `DATA_THERE=1`, so that a mistyped `--data` can't start it with no failures on record.
 
+## Damaged data after a crash
+A crash by itself loses nothing that was acknowledged, and damaged data usually stops the start with exit code 4. But after a kill, a crash or a power failure, two kinds of damage look like an interrupted write. The collector then starts without some acknowledged results, openings and clearings, even with `DATA_THERE=1`. **Servers that had failed or been cleared can be passed again.**
+
+- **One changed byte can lose everything in the last sync to disk.** Requests that arrive together share a sync, which can hold up to 64 from each of the 4,000 connections. The damaged request is dropped, with up to 63 that its client sent just before it, and all later ones from any client. This takes a crash right after that sync, before the collector has marked it as complete.
+- **A data file that's cut short loses everything after the cut,** however many syncs that is.
+
+To tell, read the log of the first start after a crash. If it dropped any bytes, it has a line like this, and the first 256 KB of them are in `state_machine.torn` in the data folder, where the serial numbers can be read.
+
+    journal: state_machine has 1269 valid bytes. The 696 bytes after them weren't complete lines, so they're being removed. They were saved in state_machine.torn
+
+A write that really was interrupted gives the same line, and a file that's cut just between two records gives none. So compare with the nodes too: if the first `OK` after the start has a number that was given before the crash, results were lost. Then ship nothing until the nodes have resent their results from that number on, with their burn-in numbers, and the technicians have repeated their last `RETEST`s and `CLEAR`s, all in the original order. Those two take no number, so if they're all that was lost, the numbers won't show it.
+
 ## What's proved, and what's tested
 The proofs are about the results on record. A `FAIL` that got an `ERR` or no reply may not be on record, and until it is, its burn-in can still pass. A *batch* below is up to 64 requests that arrived together on one connection.
 
@@ -103,7 +115,7 @@ The proofs don't cover the connections (src/clients.stet), the storage engine (S
 - That a page of the queue and a `RETEST` are about as quick with 100,000 servers in the queue as with a few thousand, and a `CLEAR` with a million on record.
 - That a failure outlasts a restart with another list of tests.
 - That a clean stop saves a snapshot, even with full memory or a slow disk, and that an earlier build's data loads.
-- That the collector won't start on data that's damaged or in use, or with `DATA_THERE=1` on none. But after a crash, a log that's cut short or whose last record is damaged looks like an interrupted write. The collector then starts without that part, so a failed or cleared burn-in can be passed again.
+- That the collector won't start on data that's damaged or in use, or with `DATA_THERE=1` on none. After a crash there are exceptions, which are under "Damaged data after a crash".
 - That each `ERR bad` and `ERR unopened` is logged once, in printable ASCII, and that a log that nobody reads holds nothing up.
 - That a client that's behind in reading gets every reply up to its error, whatever it sends meanwhile.
 - The limits on lines, slow clients and connections, the `ERR` replies, and shutdown.

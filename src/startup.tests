@@ -1,6 +1,7 @@
 // A collector that started without the failures on record would pass servers that have failed. So
 // when it can't be sure of its data, it mustn't start at all.
 import codec
+import net
 import server/scenarios {
   checkpoint, kill, read_file_bytes, remove_file, send_sigterm, set_disk_fault, start, start_build,
   start_command, wait, write_file,
@@ -100,6 +101,28 @@ test "damaged data stops the start with exit code 4, and loads again once it's r
     write_file(path, intact)
     start([])
     expect_failure_on_record()
+  })
+}
+
+// README.md gives this limit, and these signs of it.
+test "damage to the last sync before a kill drops the rest of that sync, and says so" {
+  with_server(() => {
+    expect send("node", "RESULT S0 memory PASS a\nRESULT S0 disk PASS a\n") == "OK 1\nOK 2\n"
+
+    // `send` would go on listening for long enough that the sync was marked as complete.
+    socket = net.connect("127.0.0.1", 8090)
+    socket.add(List.filled_by(20, i => "RESULT S{i} disk FAIL node{i}\n").join(""))
+    expect socket.next() is some(replies) and replies.ends_with("OK 22\n")
+    kill()
+
+    (path, intact) = file_containing("node19")
+    write_file(path, intact.replace("node19", "mode19"))
+    since = checkpoint()
+    start([])
+    expect since.was_logged("weren't complete lines, so they're being removed")
+    expect read_file_bytes("data/state_machine.torn") is some(torn) and torn.contains("node0")
+    expect send("after", "STATUS S0\nQUEUE\nRESULT X fan PASS a\n")
+      == "BURNIN 1 PASSED 2 disk a\nEND 0\nOK 3\n"
   })
 }
 
