@@ -142,8 +142,8 @@ pub proof fn unnumbered_pass_never_counts_for_a_retest(
 ) {
   require parse(line) == request, line.word_list() is [_, _, _, outcome, _] and outcome == "PASS"
 
-  claim every report in engine.extended(history, [request]).results {
-    report.burn_in_number == 1 or history.results.has(report)
+  claim every index, report in engine.extended(history, [request]).results {
+    if index >= history.results.size { report.burn_in_number == 1 }
   }
 }
 
