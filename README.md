@@ -116,7 +116,7 @@ The proofs don't cover the connections (src/clients.stet), the storage engine (S
 - That a failure outlasts a restart with another list of tests.
 - That a clean stop saves a snapshot, even with full memory or a slow disk, and that an earlier build's data loads.
 - That the collector won't start on data that's damaged or in use, or with `DATA_THERE=1` on none. After a crash there are exceptions, which are under "Damaged data after a crash".
-- That each `ERR bad` and `ERR unopened` is logged once, in printable ASCII, and that a log that nobody reads holds nothing up.
+- That each `ERR bad` and `ERR unopened` is logged once, in printable ASCII, and that a log that nobody reads holds up no client.
 - That a client that's behind in reading gets every reply up to its error, whatever it sends meanwhile.
 - The limits on lines, slow clients and connections, the `ERR` replies, and shutdown.
 
