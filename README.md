@@ -5,7 +5,7 @@ A TCP server that collects burn-in results from many test nodes at once. It tell
     stet build
     tmp/main --listen 127.0.0.1:7070 --data data --tests memory,disk,thermal
 
-`--tests` names the tests that every server has to pass, and `--data` is the folder for the results. An option that's given twice is refused. There's no sign-in or encryption, so listen only on a network that you trust.
+`--tests` names the tests that every server has to pass, and `--data` is the folder for the results. An option that's given twice is refused. There's no sign-in or encryption, and anyone who can connect can pass, fail, retest or clear a server under any name. So listen only on a network that you trust.
 
 With the collector running, try this in bash:
 
@@ -51,7 +51,11 @@ A serial number, a test, a node or a technician is 1 to 64 printable ASCII chara
 
 `ERR bad` answers a line that isn't a request, or any bytes that are left after the last line ending when a client finishes sending. `ERR unopened` answers a result for a burn-in that isn't open. `ERR down` means that the collector can't save, as when its disk is full. Each ends the connection. **A node must reconnect and resend, in order, every result that didn't get `OK`.** Sending a `RETEST` twice is harmless, and so is a numbered result unless a `CLEAR` came in between. But a line that got `ERR bad` will get it again, so it has to be corrected first. A result that got `ERR unopened` will count if it's sent again once that burn-in is open, so check its burn-in number first.
 
-After an error, a client that keeps reading gets every earlier reply, the error and then the end of the connection. Whatever else it sends is discarded. It should then close its side, and the collector drops the connection eight minutes after the error if it hasn't. A stop, or a minute without reading, can end it sooner.
+After an error, a client that keeps reading gets every earlier reply, the error and then the end of the connection. Whatever else it sends is discarded. It should then close its side, and the collector drops the connection eight minutes after the error if it hasn't. A stop, or the limit on clients that don't read, can end it sooner.
+
+**A node must read all of its replies before it closes.** Closing with replies unread resets the connection. When a connection is reset or times out, whatever it sent that hasn't been run is dropped, with no error and no log line. So such a node can lose the end of its backlog, though it seems to work while its backlogs are short. A `FAIL` was lost that way behind 10,000 results.
+
+A client that leaves replies waiting and reads none is closed after one to two minutes. The limit is a minute without progress, but the system's own buffering can count as progress for the first minute. TCP only reports reading in steps of about 100 KB, so a client that's megabytes behind and reads only a few KB a second may be closed too. Any connection is closed after 10 minutes of silence.
 
 **Nodes should send the burn-in number.** An old `FAIL` with no number that arrives after a `RETEST`, late or resent, fails the new burn-in, and the server then needs another `RETEST`.
 
@@ -59,15 +63,13 @@ After an error, a client that keeps reading gets every earlier reply, the error 
 
 ## Running it
 - It serves 4,000 connections at once, and further ones wait. Allow it a few more open files than that.
-- Each `ERR bad` and `ERR unopened` writes one line to the log, which is standard error. Watch for them, since that node may be stuck with a `FAIL` that doesn't count. A byte that isn't printable ASCII is written as `%` and two hex digits, and so are `%`, `"` and `\`. A line over 1,024 bytes is just called too long.
+- Each `ERR bad` and `ERR unopened` writes one line to the log, which is standard error. Watch for them. That node may be stuck with a `FAIL` that doesn't count, as when its own name is too long or isn't ASCII, and meanwhile the burn-in can still pass. A byte that isn't printable ASCII is written as `%` and two hex digits, and so are `%`, `"` and `\`. A line over 1,024 bytes is just called too long.
 
       refused a line error="ERR bad" client="10.0.4.7" line="RESULT SN1 disk FAIL r%C3%A4ck"
 
 - Nothing is ever deleted, and a `CLEAR` frees no room. A million servers with three tests each took 590 MB of memory at the peak, 160 MB of disk, and 2 s each to load and to stop. A stop needs room on the disk for a second copy.
 - At about three quarters of its memory, every result, `RETEST` and `CLEAR` gets `ERR down`. That memory is the container's or the machine's, unless you set a limit such as `STET_MEMORY=2G`.
 - SIGTERM stops it cleanly. Do that before an upgrade, since after a crash only the same build will load the data. The same goes for a stop that logs `couldn't save a last snapshot`, as on a full disk, even though it exits with 0. Then mend the disk, and start and stop the same build again.
-- Data from before there were retests loads as burn-in 1. A build from then can still load the data after a clean stop, but only until the first `RETEST` opens a burn-in. After that it exits with 4. The same goes for a build from before `CLEAR`, once a burn-in has been cleared.
-- Earlier builds gave every `FAIL` with no number to burn-in 1. Those that they recorded stay there.
 - Copy the data only after a clean stop. A copy from a running or crashed collector that's cut short may load without its last results, and without an error.
 - Once it has data, set `DATA_THERE=1`, so that a mistyped `--data` can't start it with no failures on record.
 
@@ -82,6 +84,14 @@ To tell, read the log of the first start after a crash. If it dropped any bytes,
     journal: state_machine has 1269 valid bytes. The 696 bytes after them weren't complete lines, so they're being removed. They were saved in state_machine.torn
 
 A write that really was interrupted gives the same line, and a file that's cut just between two records gives none. So compare with the nodes too: if the first `OK` after the start has a number that was given before the crash, results were lost. Then ship nothing until the nodes have resent their results from that number on, with their burn-in numbers, and the technicians have repeated their last `RETEST`s and `CLEAR`s, all in the original order. Those two take no number, so if they're all that was lost, the numbers won't show it.
+
+## Earlier builds
+This build loads the data that any earlier one left at a clean stop. Data from before there were retests loads as burn-in 1. Earlier builds also gave every `FAIL` with no number to burn-in 1, and those that they recorded stay there.
+
+Going back takes a clean stop too, and isn't always possible. An earlier build exits with 4 on data that it can't read.
+- A build from before snapshots were saved in rows can't load this build's data at all.
+- A later one from before retests can load it only until a `RETEST` has opened a burn-in, or a burn-in has been cleared.
+- One that has retests but no `CLEAR` can load it only until a burn-in has been cleared.
 
 ## What's proved, and what's tested
 The proofs are about the results on record. A `FAIL` that got an `ERR` or no reply may not be on record, and until it is, its burn-in can still pass. A *batch* below is up to 64 requests that arrived together on one connection.
