@@ -199,14 +199,14 @@ fn Clients.finish_turn(edit self, turn: Turn, outcome: BatchOutcome) {
     :replies(replies) => {
       for reply in replies { client.held_output.add(protocol.format(reply)) }
       if replies.last() is some(:unopened) {
-        refusals.log(protocol.unopened, client.address, turn.refusable.at(replies.size - 1))
+        refusals.log(protocol.err_unopened, client.address, turn.refusable.at(replies.size - 1))
         return @end_after_error(turn.id)
       }
     }
     // Closing keeps a node's later results from running ahead of those that it has to resend.
     :down(failure) => {
       Log.line("can't serve a request: {failure}")
-      client.held_output.add(protocol.unavailable)
+      client.held_output.add(protocol.err_down)
       return @end_after_error(turn.id)
     }
   }
@@ -215,8 +215,8 @@ fn Clients.finish_turn(edit self, turn: Turn, outcome: BatchOutcome) {
     :needs_input | :used_up => @send_held_output(turn.id)
     :end_of_input => @close(turn.id)
     :bad_line(line) => {
-      refusals.log(protocol.bad_request, client.address, line)
-      client.held_output.add(protocol.bad_request)
+      refusals.log(protocol.err_bad, client.address, line)
+      client.held_output.add(protocol.err_bad)
       @end_after_error(turn.id)
     }
   }

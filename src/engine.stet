@@ -6,10 +6,10 @@ import bytes { Bytes }
 import error
 import server/state_machine
 import ./results { BurnIn, BurnInNumber, Name, Report, Retest, Serial, UnnumberedFailure }
-import ./verdicts { Book, History, Page, Plan, QueuePage, Verdict }
+import ./verdicts { Book, History, Plan, QueuePage, ReworkPage, Verdict }
 
-// The engine wants a type for refusals, but a Batch is never refused as a whole.
-pub data Refusal {}
+// `state_machine` wants a type for `execute` to fail with, but `execute` is proved never to fail.
+pub data Impossible {}
 
 pub type Query = verdict(BurnIn) | status(Serial) | rework(skip: Size) | queue(after: Size)
 
@@ -30,11 +30,11 @@ pub type Reply =
   | refused(current: BurnInNumber)
   | verdict(Verdict)
   | status(current: BurnInNumber, verdict: Verdict)
-  | rework(Page)
+  | rework(ReworkPage)
   | queue(QueuePage)
 
 // Requests that one client sent together. They're one command, so that all are saved or none is.
-// When the disk falters, the engine may refuse a command and accept the next. If each result were a
+// When the disk falters, the engine may drop a command and save the next. If each result were a
 // command, a pass could then be saved without the failure that was sent before it.
 pub data Batch { requests: List<Request> }
 
@@ -50,7 +50,7 @@ pub Batch is Bytes {
 pub type BatchOutcome = replies(List<Reply>) | down(error.Error)
 
 pub shared port Engine =
-  state_machine.Machine<Book, Batch, List<Query>, List<Reply>, Refusal, List<Reply>>
+  state_machine.Machine<Book, Batch, List<Query>, List<Reply>, Impossible, List<Reply>>
 
 // Another build won't start without the last snapshot, and a large Book takes minutes to write.
 // The log already has every result, so it's safe to kill a collector that takes too long.
@@ -174,7 +174,7 @@ pub fn call_all(take batches: List<Batch>) -> List<BatchOutcome> {
   for reply in take state_machine.call_all(Engine, calls) {
     outcomes.push(match take reply {
       :answered(replies) | :looked_up(replies) => :replies(replies)
-      :refused(_) => panic("a Batch is never refused")
+      :refused(_) => panic("`execute` never fails")
       :failed(failure) => :down(failure)
     })
   }

@@ -26,7 +26,8 @@ spec fn is_right_answer(reply: Reply, query: Query, history: History, plan: Plan
     :status(serial) => reply is :status(number, verdict)
       and number == history.current_number(serial)
       and verdicts.is_right_verdict(verdict, history, BurnIn { serial, number }, plan)
-    :rework(skip) => reply is :rework(page) and verdicts.is_right_page(page, history.results, skip)
+    :rework(skip) =>
+      reply is :rework(page) and verdicts.is_right_rework_page(page, history.results, skip)
     :queue(after) => reply is :queue(page) and verdicts.is_right_queue_page(page, history, after)
   }
 }

@@ -5,14 +5,14 @@ import ./engine { Reply, Request }
 import ./results {
   BurnIn, BurnInNumber, Citation, Name, Outcome, Report, Retest, Serial, UnnumberedFailure,
 }
-import ./verdicts { Book, Due, History, Page, Plan, QueuePage, Verdict }
+import ./verdicts { Book, Due, History, Plan, QueuePage, ReworkPage, Verdict }
 
 pub const max_line_size = 1_024
 
 // Every error ends its connection.
-pub const bad_request: Str = "ERR bad\n"
-pub const unopened: Str = "ERR unopened\n"
-pub const unavailable: Str = "ERR down\n"
+pub const err_bad: Str = "ERR bad\n"
+pub const err_unopened: Str = "ERR unopened\n"
+pub const err_down: Str = "ERR down\n"
 
 pub fn parse(line: [u8]) -> Request? {
   spec words = line.word_list()
@@ -96,13 +96,13 @@ pub fn format(reply: Reply) -> Text {
 
   match reply {
     :saved(number) => "OK {number}\n"
-    :unopened => unopened
+    :unopened => err_unopened
     :opened(number, technician) => "OPENED {number} {technician}\n"
     :cleared(number) => "CLEARED {number}\n"
     :refused(current) => "REFUSED {current}\n"
     :verdict(verdict) => format_verdict(verdict)
     :status(current, verdict) => "BURNIN {current} {format_verdict(verdict)}"
-    :rework(page) => format_page(page)
+    :rework(page) => format_rework_page(page)
     :queue(page) => format_queue_page(page)
   }
 }
@@ -120,7 +120,7 @@ fn format_citation(citation: Citation) -> Text {
 }
 
 // Only the last line has a space in it, so no serial number can be taken for it.
-fn format_page(page: Page) -> Text {
+fn format_rework_page(page: ReworkPage) -> Text {
   claim result
     == page.serials.flat_map(serial => serial.bytes + "\n") + page_end_line(page.has_more, page.end)
 

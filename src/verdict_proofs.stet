@@ -74,9 +74,9 @@ spec fn is_for(report: Report, burn_in: BurnIn) -> Bool {
 }
 
 // Whether the burn-in has a failure among the first `count` results.
-spec fn has_failed(history: [Report], count: Int, burn_in: BurnIn) -> Bool {
-  any index in 0..history.size {
-    index < count and is_for(history[index], burn_in) and history[index].outcome is :failed
+spec fn has_failed(results: [Report], count: Int, burn_in: BurnIn) -> Bool {
+  any index in 0..results.size {
+    index < count and is_for(results[index], burn_in) and results[index].outcome is :failed
   }
 }
 
@@ -98,12 +98,12 @@ spec fn has_passed_all(history: History, count: Int, burn_in: BurnIn, plan: Plan
 // Whether a citation describes a result that this burn-in really had, with this outcome.
 spec fn is_genuine(
   citation: Citation,
-  history: [Report],
+  results: [Report],
   burn_in: BurnIn,
   outcome: Outcome,
 ) -> Bool {
-  1 <= citation.number <= history.size
-    and history[citation.number - 1] == Report {
+  1 <= citation.number <= results.size
+    and results[citation.number - 1] == Report {
       serial: burn_in.serial,
       test_name: citation.test_name,
       outcome,
@@ -164,9 +164,9 @@ pub proof fn cleared_results_never_ship(
 }
 
 // The servers that have failed, in the order of their first failures.
-spec fn failed_in_order(history: [Report]) -> [Serial] {
-  last = history.last() else return []
-  earlier = failed_in_order(history[..history.size - 1])
+spec fn failed_in_order(results: [Report]) -> [Serial] {
+  last = results.last() else return []
+  earlier = failed_in_order(results[..results.size - 1])
   if last.outcome is :failed and not earlier.has(last.serial) {
     earlier + [last.serial]
   } else {
@@ -174,17 +174,17 @@ spec fn failed_in_order(history: [Report]) -> [Serial] {
   }
 }
 
-pub proof fn each_failed_server_is_listed_once(history: [Report], serial: Serial) {
-  claim failed_in_order(history).count(listed => listed == serial)
-    == if history.any(report => report.serial == serial and report.outcome is :failed) {
+pub proof fn each_failed_server_is_listed_once(results: [Report], serial: Serial) {
+  claim failed_in_order(results).count(listed => listed == serial)
+    == if results.any(report => report.serial == serial and report.outcome is :failed) {
       1
     } else {
       0
     }
 }
 
-pub spec fn is_right_page(page: Page, history: [Report], skip: Size) -> Bool {
-  all = failed_in_order(history)
+pub spec fn is_right_rework_page(page: ReworkPage, results: [Report], skip: Size) -> Bool {
+  all = failed_in_order(results)
   page.end == min(skip + 1_000, all.size)
     and page.serials == all[min(skip, all.size)..page.end]
     and page.has_more == (page.end < all.size)
@@ -326,16 +326,16 @@ spec fn Book.holds_clearings(self, history: History) -> Bool {
 }
 
 // Whether the Book holds just the firsts among these results.
-spec fn Book.holds_firsts(self, history: [Report]) -> Bool {
-  @result_count == history.size
-    and @rework_list() == failed_in_order(history)
+spec fn Book.holds_firsts(self, results: [Report]) -> Bool {
+  @result_count == results.size
+    and @rework_list() == failed_in_order(results)
     and (every burn_in, citation in @first_failures {
-      is_genuine(citation, history, burn_in, :failed)
+      is_genuine(citation, results, burn_in, :failed)
     })
     and (every key, citation in @first_passes {
-      citation.test_name == key.1 and is_genuine(citation, history, key.0, :passed)
+      citation.test_name == key.1 and is_genuine(citation, results, key.0, :passed)
     })
-    and every index in 0..history.size { @has_first_by(history[index], index + 1) }
+    and every index in 0..results.size { @has_first_by(results[index], index + 1) }
 }
 
 // Whether the Book has a result like this one, whose number is no later than `number`. It needn't

@@ -17,7 +17,7 @@ pub type Plan = List<Name> where it.size > 0
 pub type Verdict = pending(missing: List<Name>) | passed(Citation) | failed(Citation)
 
 // Part of the rework list. `end` is how many servers the list has up to the end of this page.
-pub data Page { serials: List<Serial>, end: Size, has_more: Bool }
+pub data ReworkPage { serials: List<Serial>, end: Size, has_more: Bool }
 
 // A server that awaits rework: its current burn-in, and the failure that decided it.
 pub data Due { burn_in: BurnIn, failure: Citation }
@@ -233,7 +233,7 @@ fn Book.has_pass_after(self, number: Int, burn_in: BurnIn, test_name: Name) -> B
 }
 
 // Lists the failed servers after the first `skip`, in the order in which they failed.
-pub fn Book.rework_page(self, skip: Size) -> Page {
+pub fn Book.rework_page(self, skip: Size) -> ReworkPage {
   claim never panics
 
   spec all = @rework_list()
@@ -241,7 +241,7 @@ pub fn Book.rework_page(self, skip: Size) -> Page {
   claim result.has_more == (result.end < all.size)
   claim if result.has_more { result.serials.size == page_size }
   claim every history: History {
-    if @summarizes(history) { is_right_page(result, history.results, skip) }
+    if @summarizes(history) { is_right_rework_page(result, history.results, skip) }
   }
 
   total = @rework.size
@@ -251,7 +251,7 @@ pub fn Book.rework_page(self, skip: Size) -> Page {
     serials.push(@first_failures.key_at(@rework[position]).serial)
   }
 
-  Page { serials, end, has_more: end < total }
+  ReworkPage { serials, end, has_more: end < total }
 }
 
 // Lists the servers whose current burn-in was failed by a result that's numbered above `after`.
