@@ -1,6 +1,6 @@
 // The open burn-ins, and the results that can decide their verdicts. Nothing here waits, and no
 // other module can change them.
-part snapshots, verdict_lemmas, verdict_proofs
+part book_invariants, snapshots, verdict_lemmas, verdict_proofs
 
 import bytes { Bytes }
 import sorted { SortedMap }
@@ -32,8 +32,9 @@ type FailureIndex = Size
 // Who opened each of a server's burn-ins, from the second on.
 pub type Openers = List<Name> where it.size < 999
 
-// Only firsts are kept, so a repeated result changes nothing and takes no room. Verdicts aren't
-// stored, so they always follow the Plan that's in force.
+// A burn-in keeps its first failure, and each test's first pass since it was last cleared. So any
+// other result only uses up a number, and takes no room. Verdicts aren't stored, so they always
+// follow the Plan that's in force.
 pub type Book {
   result_count: Int = 0,
   first_failures: Map<BurnIn, Citation> = Map(),
