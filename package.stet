@@ -4,4 +4,6 @@ stet 55 sha384:26ddffcae810c9e652173bd82c143449b901fbec22662ef3d37be99e9c436ea6b
 limits src/main.stet
   may listen on $--listen
   may edit $--data
+  // The collector makes no backups. But if this is set, server/state_machine looks there for a
+  // backup's receipt, and won't start on an empty data folder if it finds one.
   may read $BACKUP_SENT

@@ -29,13 +29,15 @@ pub fn parse(line: [u8]) -> Request? {
   }
 
   match (try line.utf8()).words().list() {
+    // With no number, a FAIL goes to the current burn-in, so that a node that doesn't send numbers
+    // can't hide a failure. A PASS goes to burn-in 1, so that a late one can't pass a retest.
     ["RESULT", serial, test_name, "FAIL", node] => :unnumbered_failure(UnnumberedFailure {
       serial: try parse_serial(serial),
       test_name: try Name.of(test_name),
       node: try Name.of(node),
     })
-    ["RESULT", serial, test_name, outcome, node] =>
-      :report(try parse_report(serial, test_name, outcome, node, 1))
+    ["RESULT", serial, test_name, "PASS", node] =>
+      :report(try parse_report(serial, test_name, "PASS", node, 1))
     ["RESULT", serial, test_name, outcome, node, number] =>
       :report(try parse_report(serial, test_name, outcome, node, try parse_burn_in_number(number)))
     ["RETEST", serial, number, technician] => :retest(Retest {
