@@ -6,9 +6,9 @@ import net
 import sockets
 import streams
 import tasks
+import ./connection_errors { ConnectionError }
 import ./engine { Batch, BatchOutcome, Request }
 import ./protocol
-import ./refusals
 
 const limits: conns.Limits = conns.Limits {
   max_unsent_bytes: 64 << 10,
@@ -195,31 +195,24 @@ fn Clients.run_round(edit self) {
 fn Clients.finish_turn(edit self, turn: Turn, outcome: BatchOutcome) {
   edit client = @active[turn.id]
   client.wants_turn = turn.end is :used_up
+  match client.hold_replies(turn, outcome) {
+    some(error) => @drain_after_error(turn.id, error)
+    none if turn.end is :end_of_input => @close_normally(turn.id)
+    none => @send_held_output(turn.id)
+  }
+}
+
+// Adds a turn's replies to `held_output`, up to its first error. Returns that, if there is one.
+fn Client.hold_replies(edit self, turn: Turn, outcome: BatchOutcome) -> ConnectionError? {
   match outcome {
-    :replies(replies) => {
-      for reply in replies { client.held_output.add(protocol.format(reply)) }
-      if replies.last() is some(:unopened) {
-        refusals.log(protocol.err_unopened, client.address, turn.refusable.at(replies.size - 1))
-        return @end_after_error(turn.id)
-      }
-    }
-    // Closing keeps a node's later results from running ahead of those that it has to resend.
-    :down(failure) => {
-      Log.line("can't serve a request: {failure}")
-      client.held_output.add(protocol.err_down)
-      return @end_after_error(turn.id)
+    :down(cause) => return :down(cause)
+    :replies(replies) => for position, reply in replies {
+      if reply is :unopened { return :unopened(turn.refusable.at(position)) }
+      @held_output.add(protocol.format(reply))
     }
   }
 
-  match turn.end {
-    :needs_input | :used_up => @send_held_output(turn.id)
-    :end_of_input => @close(turn.id)
-    :bad_line(line) => {
-      refusals.log(protocol.err_bad, client.address, line)
-      client.held_output.add(protocol.err_bad)
-      @end_after_error(turn.id)
-    }
-  }
+  if turn.end is :bad_line(line) { :bad(line) } else { none }
 }
 
 // Nothing more is read from a client that has requests or replies waiting, so neither can pile up.
@@ -229,31 +222,34 @@ fn Clients.send_held_output(edit self, id: ClientId) {
   @connections.pause(id, client.wants_turn or not client.held_output.is_empty())
 }
 
-// Queues the last of a client's replies. Whatever it sends from now on is read and discarded.
-fn Clients.retire(edit self, id: ClientId) {
-  client = @active.swap_remove(id) else panic("only an active client is retired")
-  @connections.set_max_unsent(id, Size.largest())  // There's no later chance to send these.
-  _ = @connections.send(id, client.held_output)
-  @connections.pause(id, false)
-}
-
 // Closes a connection once its replies have been handed to the system. If the client sends more
 // after that, the system resets the connection, and discards those that it still has.
-fn Clients.close(edit self, id: ClientId) {
-  @retire(id)
+fn Clients.close_normally(edit self, id: ClientId) {
+  @queue_last_output(id)
   @connections.close(id)
 }
 
 // A client goes on sending until it sees its error. So this ends only the sending side, and the
 // connection stays until the client ends its own, or `drain_timeout` has passed.
-fn Clients.end_after_error(edit self, id: ClientId) {
-  @retire(id)
+fn Clients.drain_after_error(edit self, id: ClientId, error: ConnectionError) {
+  edit client = @active[id]
+  error.log(client.address)
+  client.held_output.add(error.reply())
+  @queue_last_output(id)
   @connections.shutdown(id)
   @draining[id] = Clock.monotonic() + drain_timeout
 }
 
+// The client stops being active, so whatever it sends from now on is read and discarded.
+fn Clients.queue_last_output(edit self, id: ClientId) {
+  client = @active.swap_remove(id) else panic("only an active client has output")
+  @connections.set_max_unsent(id, Size.largest())  // There's no later chance to send it.
+  _ = @connections.send(id, client.held_output)
+  @connections.pause(id, false)
+}
+
 fn Clients.close_all(edit self) {
-  for id in @active.keys() { @close(id) }
+  for id in @active.keys() { @close_normally(id) }
   for id, _ in @draining { @connections.close(id) }
   while not @connections.is_empty() and not tasks.is_canceled() {
     @connections.wait()

@@ -23,7 +23,7 @@ test "a client that had an error is forgotten once it closes, is reset or runs o
     peer = net.connect("127.0.0.1", 8090)
     var clients = Clients {}
     tasks.limit_waits(1s, () => clients.gather(listener))
-    clients.end_after_error(clients.last_id)
+    clients.drain_after_error(clients.last_id, :bad(none))
 
     ending = each("closes", "is reset", "stays")
     if ending == "closes" { Net.shutdown(peer) }
