@@ -44,21 +44,22 @@ type Client {
 // Why a client's turn ended. A bad line's bytes are none if it was too long to keep.
 type TurnEnd = needs_input | used_up | end_of_input | bad_line(List<u8>?)
 
-// A turn's lines, in case one gets `ERR unopened` and has to be logged. Only a result for a later
-// burn-in can get that, so the others are left blank.
-type RefusableLines { bytes: List<u8> = [] }
+// A turn's lines as they were sent, so that one that gets `ERR unopened` can be logged. They share
+// a buffer, since storing each by itself took 5% more instructions. To save time and memory, a
+// request that can't get that error leaves just a line ending, which keeps the positions in step.
+type KeptLines { bytes: List<u8> = [] }
 
-fn RefusableLines.add(edit self, request: Request, line: [u8]) {
-  if request is :report(report) and report.burn_in_number > 1 { @bytes.extend(line) }
+fn KeptLines.add(edit self, request: Request, line: [u8]) {
+  if request.can_get_unopened() { @bytes.extend(line) }
   @bytes.push('\n')
 }
 
-fn RefusableLines.at(self, position: Int) -> [u8] {
+fn KeptLines.at(self, position: Int) -> [u8] {
   @bytes.split('\n').get(position) else panic("each request has a line")
 }
 
 // One client's part of a round. It has a place among the round's batches if it made any requests.
-data Turn { id: ClientId, batch_index: Size?, end: TurnEnd, refusable: RefusableLines }
+data Turn { id: ClientId, batch_index: Size?, end: TurnEnd, kept_lines: KeptLines }
 
 fn Client.is_ready(self) -> Bool { @wants_turn and @held_output.is_empty() }
 
@@ -66,7 +67,7 @@ fn Client.is_ready(self) -> Bool { @wants_turn and @held_output.is_empty() }
 fn Client.read_requests(
   edit self,
   edit requests: List<Request>,
-  edit refusable: RefusableLines,
+  edit kept_lines: KeptLines,
 ) -> TurnEnd {
   for _ in 0..max_requests_per_turn {
     has_line = @lines.next_from_buffer(edit @unread, ended: @has_finished_sending) catch _ {
@@ -81,7 +82,7 @@ fn Client.read_requests(
     if not @lines.line_with_ending().ends_with("\n") { return :bad_line(@lines.line_with_ending()) }
 
     request = protocol.parse(@lines.line()) else return :bad_line(@lines.line())
-    refusable.add(request, @lines.line())
+    kept_lines.add(request, @lines.line())
     requests.push(request)
 
     // A page is large, so a turn has one at most.
@@ -173,12 +174,12 @@ fn Clients.run_round(edit self) {
   var batches = List<Batch>(), turns = List<Turn>()
   for id, edit client in @active {
     if not client.is_ready() { continue }
-    var requests = List<Request>(), refusable = RefusableLines {}
-    end = client.read_requests(edit requests, edit refusable)
+    var requests = List<Request>(), kept_lines = KeptLines {}
+    end = client.read_requests(edit requests, edit kept_lines)
     if requests.is_empty() {
-      turns.push(Turn { id, batch_index: none, end, refusable })
+      turns.push(Turn { id, batch_index: none, end, kept_lines })
     } else {
-      turns.push(Turn { id, batch_index: batches.size, end, refusable })
+      turns.push(Turn { id, batch_index: batches.size, end, kept_lines })
       batches.push(Batch { requests })
     }
   }
@@ -207,7 +208,7 @@ fn Client.hold_replies(edit self, turn: Turn, outcome: BatchOutcome) -> Connecti
   match outcome {
     :down(cause) => return :down(cause)
     :replies(replies) => for position, reply in replies {
-      if reply is :unopened { return :unopened(turn.refusable.at(position)) }
+      if reply is :unopened { return :unopened(turn.kept_lines.at(position)) }
       @held_output.add(protocol.format(reply))
     }
   }

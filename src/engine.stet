@@ -21,6 +21,17 @@ pub type Request =
   | clear(BurnIn)
   | query(Query)
 
+// Whether the reply could be `:unopened`. Burn-in 1 is always open.
+pub fn Request.can_get_unopened(self) -> Bool {
+  claim every history: History {
+    every plan: Plan {
+      if is_right_reply(:unopened, self, history, plan) { result }
+    }
+  }
+
+  self is :report(report) and report.burn_in_number > 1
+}
+
 pub type Reply =
   | saved(number: Int)
   // The result's burn-in isn't open. The rest of its Batch isn't run, and gets no replies.
