@@ -37,9 +37,11 @@ pub fn parse(line: [u8]) -> Request? {
       node: try Name.of(node),
     })
     ["RESULT", serial, test_name, "PASS", node] =>
-      :report(try parse_report(serial, test_name, "PASS", node, 1))
-    ["RESULT", serial, test_name, outcome, node, number] =>
-      :report(try parse_report(serial, test_name, outcome, node, try parse_burn_in_number(number)))
+      :report(try parse_report(serial, test_name, :passed, node, 1))
+    ["RESULT", serial, test_name, outcome, node, number] => {
+      burn_in_number = try parse_burn_in_number(number)
+      :report(try parse_report(serial, test_name, try parse_outcome(outcome), node, burn_in_number))
+    }
     ["RETEST", serial, number, technician] => :retest(Retest {
       burn_in: try parse_burn_in(serial, try parse_burn_in_number(number)),
       technician: try Name.of(technician),
@@ -60,14 +62,14 @@ pub fn parse(line: [u8]) -> Request? {
 fn parse_report(
   serial: Str,
   test_name: Str,
-  outcome: Str,
+  outcome: Outcome,
   node: Str,
   burn_in_number: BurnInNumber,
 ) -> Report? {
   Report {
     serial: try parse_serial(serial),
     test_name: try Name.of(test_name),
-    outcome: try parse_outcome(outcome),
+    outcome,
     node: try Name.of(node),
     burn_in_number,
   }
