@@ -148,25 +148,38 @@ fn expect_all_answered_in_order(workload: Workload) {
   })
 }
 
-test "concurrent batches are all answered, as if one request at a time" {
-  expect_all_answered_in_order(each(:first_burn_ins, :retests))
+fn expect_order_through_faults(workload: Workload) {
+  with_server(() => expect_some_order_fits(simulate(() => run_clients("client", workload))))
 }
 
-test "so are concurrent batches with clearings" { expect_all_answered_in_order(:clears) }
+// Each workload has tests of its own. With `each`, they'd share one simulation's allowance of
+// steps, and would get fewer runs.
 
-test "concurrent batches fit one order through crashes and disk failures" {
-  set_time_limit(120s)
-  with_server(() => expect_some_order_fits(simulate(() => run_clients("client", :first_burn_ins))))
+test "concurrent batches of results are all answered, as if one request at a time" {
+  expect_all_answered_in_order(:first_burn_ins)
 }
 
-test "concurrent batches with retests fit one order through crashes and disk failures" {
-  set_time_limit(120s)
-  with_server(() => expect_some_order_fits(simulate(() => run_clients("client", :retests))))
+test "concurrent batches of retests are all answered, as if one request at a time" {
+  expect_all_answered_in_order(:retests)
 }
 
-test "concurrent batches with clearings fit one order through crashes and disk failures" {
+test "concurrent batches of clearings are all answered, as if one request at a time" {
+  expect_all_answered_in_order(:clears)
+}
+
+test "concurrent batches of results fit one order through crashes and disk failures" {
   set_time_limit(120s)
-  with_server(() => expect_some_order_fits(simulate(() => run_clients("client", :clears))))
+  expect_order_through_faults(:first_burn_ins)
+}
+
+test "concurrent batches of retests fit one order through crashes and disk failures" {
+  set_time_limit(120s)
+  expect_order_through_faults(:retests)
+}
+
+test "concurrent batches of clearings fit one order through crashes and disk failures" {
+  set_time_limit(120s)
+  expect_order_through_faults(:clears)
 }
 
 type Milliseconds = Int where 0 <= it <= 200
@@ -182,7 +195,9 @@ table Outage   | fault: DiskFault | length: Duration {
   late_errors  | :error_after(1)  | 3s
 }
 
-fn expect_order_through_outage(workload: Workload, outage: Outage, delay: Milliseconds) {
+test "concurrent batches fit one order when the disk fails and recovers" (delay: Milliseconds) {
+  set_time_limit(120s)
+  (workload, outage) = (each(Workload.all), each(Outage.all))
   with_server(() => {
     (during, _) = tasks.all(
       () => run_clients("during", workload),
@@ -199,21 +214,6 @@ fn expect_order_through_outage(workload: Workload, outage: Outage, delay: Millis
     expect are_all_answered(after)
     expect_some_order_fits(during + after)
   })
-}
-
-test "concurrent batches fit one order when the disk fails and recovers" (delay: Milliseconds) {
-  set_time_limit(120s)
-  expect_order_through_outage(:first_burn_ins, each(Outage.all), delay)
-}
-
-test "so do concurrent batches with retests" (delay: Milliseconds) {
-  set_time_limit(120s)
-  expect_order_through_outage(:retests, each(Outage.all), delay)
-}
-
-test "so do concurrent batches with clearings" (delay: Milliseconds) {
-  set_time_limit(120s)
-  expect_order_through_outage(:clears, each(Outage.all), delay)
 }
 
 // The node has to resend whatever wasn't acknowledged, but a technician may ask before it does.

@@ -56,25 +56,36 @@ fn expect_all_answered_in_order(workload: Workload) {
   })
 }
 
-test "concurrent clients are all answered, as if one at a time" {
+fn expect_order_through_faults(workload: Workload) {
+  with_server(() => expect_some_order_fits(simulate(() => run_clients(workload))))
+}
+
+// Each workload has tests of its own. With `each`, they'd share one simulation's allowance of
+// steps, and would get fewer runs.
+
+test "concurrent results are all answered, as if one at a time" {
   expect_all_answered_in_order(:first_burn_ins)
 }
 
-test "so are concurrent clients that retest" { expect_all_answered_in_order(:retests) }
-
-test "so are concurrent clients that clear" { expect_all_answered_in_order(:clears) }
-
-test "concurrent clients' answers fit one order through crashes and disk failures" {
-  set_time_limit(120s)
-  with_server(() => expect_some_order_fits(simulate(() => run_clients(:first_burn_ins))))
+test "concurrent retests are all answered, as if one at a time" {
+  expect_all_answered_in_order(:retests)
 }
 
-test "concurrent retests fit that order too, through crashes and disk failures" {
-  set_time_limit(120s)
-  with_server(() => expect_some_order_fits(simulate(() => run_clients(:retests))))
+test "concurrent clearings are all answered, as if one at a time" {
+  expect_all_answered_in_order(:clears)
 }
 
-test "concurrent clearings fit that order too, through crashes and disk failures" {
+test "concurrent results fit one order through crashes and disk failures" {
   set_time_limit(120s)
-  with_server(() => expect_some_order_fits(simulate(() => run_clients(:clears))))
+  expect_order_through_faults(:first_burn_ins)
+}
+
+test "concurrent retests fit one order through crashes and disk failures" {
+  set_time_limit(120s)
+  expect_order_through_faults(:retests)
+}
+
+test "concurrent clearings fit one order through crashes and disk failures" {
+  set_time_limit(120s)
+  expect_order_through_faults(:clears)
 }
