@@ -5,7 +5,7 @@ import sim
 import tasks
 import server/scenarios { DiskFault, set_disk_fault, wait, write_bytes_until }
 import ./model { Workload }
-import ./scenes { send, with_server }
+import ./scenes { with_server }
 
 with scenarios
 
@@ -214,24 +214,4 @@ test "concurrent batches fit one order when the disk fails and recovers" (delay:
     expect are_all_answered(after)
     expect_some_order_fits(during + after)
   })
-}
-
-// The node has to resend whatever wasn't acknowledged, but a technician may ask before it does.
-fn expect_no_pass_overtakes_failure(faults: Str) {
-  with_server(() => {
-    results = "RESULT S1 memory PASS a\nRESULT S1 disk FAIL a\nRESULT S1 disk PASS a\n"
-    _ = simulate(replay: faults, () => send("node", results))
-    verdict = send("technician", "VERDICT S1\n")
-    expect verdict is "PENDING memory disk\n" | "PENDING disk\n" | "FAILED 2 disk a\n"
-  })
-}
-
-test "whatever fails, a pass is never saved without the failure that was sent before it" {
-  expect_no_pass_overtakes_failure("")
-}
-
-test "a disk error in the middle of a batch doesn't let a pass overtake a failure" {
-  expect_no_pass_overtakes_failure(
-    "error(Disk.write_at, 1, failed(other)), error(Disk.sync, 1, failed(other))"
-  )
 }

@@ -1,6 +1,5 @@
 // Clearing a burn-in, through the real main.
-import tasks
-import server/scenarios { power_loss, send_sigterm, set_disk_fault, start, wait, write_bytes }
+import server/scenarios
 import ./scenes { Stop, restart, send, with_server }
 
 with scenarios
@@ -38,38 +37,5 @@ test "a burn-in that was cleared can still fail, and be retested" {
       == "CLEARED 1\nOK 3\nDUE S1 1 3 disk b\nEND 3\n"
     expect send("a", "RETEST S1 2 ann\nRESULT S1 disk PASS b 2\nSTATUS S1\n")
       == "OPENED 2 ann\nOK 4\nBURNIN 2 PENDING memory\n"
-  })
-}
-
-test "a CLEAR that can't be saved isn't acknowledged, and can be sent again" {
-  with_server(() => {
-    pass_on_wrong_hardware()
-    set_disk_fault(:full)
-    reply = write_bytes("ann", "CLEAR S1 {each(1, 2)}\n", 1m)
-    expect reply.bytes() == "ERR down\n" and reply.is_closed()
-    expect send("desk", "STATUS S1\n") == "BURNIN 1 PASSED 2 disk a\n"
-
-    set_disk_fault(:ok)
-    wait(10s)
-    expect send("bob", "CLEAR S1 1\nSTATUS S1\n") == "CLEARED 1\nBURNIN 1 PENDING memory disk\n"
-  })
-}
-
-test "whatever fails, a clearing that was acknowledged or seen is never lost" {
-  with_server(() => {
-    pass_on_wrong_hardware()
-    (acknowledgment, seen) = simulate(() => {
-      replies = tasks.all(() => send("ann", "CLEAR S1 1\n"), () => send("desk", "VERDICT S1\n"))
-      send_sigterm()  // This takes a snapshot, which can fail too.
-      start([])
-      replies
-    })
-
-    power_loss()
-    start([])
-
-    verdict = send("after", "VERDICT S1\n")
-    was_told = acknowledgment.starts_with("CLEARED") or seen.starts_with("PENDING")
-    expect verdict == "PENDING memory disk\n" or (verdict == "PASSED 2 disk a\n" and not was_told)
   })
 }

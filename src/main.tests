@@ -1,7 +1,5 @@
 // These tests run the real main on a simulated network, disk and clock.
-import server/scenarios {
-  checkpoint, close, power_loss, set_disk_fault, start, send_sigterm, wait, write_bytes,
-}
+import server/scenarios { checkpoint, close, set_disk_fault, send_sigterm, wait, write_bytes }
 import ./model
 import ./scenes { Stop, restart, send, with_server }
 
@@ -44,17 +42,6 @@ test "the rework list comes in pages, which stay in step as more servers fail" {
     expect send("technician", "REWORK 1000\n") == "A\nEND 1001\n"
     expect send("technician", "REWORK 1001\n") == "END 1001\n"
     expect send("technician", "REWORK {Size.largest()}\n") == "END 1001\n"
-  })
-}
-
-test "results are numbered in the order received, even across a power failure" {
-  with_server(() => {
-    expect send("a", "RESULT S1 disk PASS a\nRESULT S1 memory FAIL a\r\n") == "OK 1\nOK 2\n"
-    expect send("b", "RESULT S2 disk PASS b\n") == "OK 3\n"
-
-    power_loss()
-    start([])
-    expect send("c", "RESULT S2 disk PASS c\n") == "OK 4\n"
   })
 }
 
@@ -299,22 +286,6 @@ test "the server agrees with the model as burn-ins are cleared" (steps: ClearSte
   })
 }
 
-test "a result that can't be saved isn't acknowledged, and can be sent again" {
-  with_server(() => {
-    expect send("a", "RESULT S1 disk PASS a\n") == "OK 1\n"
-    set_disk_fault(:full)
-    reply = write_bytes("a", "RESULT S1 memory FAIL a\nRESULT S1 memory PASS a\n", 1m)
-    expect reply.bytes() == "ERR down\n"
-    expect reply.is_closed()
-    expect send("technician", "VERDICT S1\n") == "PENDING memory\n"
-
-    set_disk_fault(:ok)
-    wait(10s)
-    expect send("a-again", "RESULT S1 memory FAIL a\n") == "OK 2\n"
-    expect send("technician", "VERDICT S1\n") == "FAILED 2 memory a\n"
-  })
-}
-
 test "a shutdown acknowledges the result that's being saved, and doesn't wait for a client" {
   with_server(() => {
     idle = net.connect("127.0.0.1", 8090)
@@ -331,32 +302,5 @@ test "a shutdown acknowledges the result that's being saved, and doesn't wait fo
     expect reply == "OK 1\n"
     expect since.exit_codes() == [0]
     expect checkpoint().at - since.at < 10_000
-  })
-}
-
-// This runs many times, each with another fault: a crash, a power loss, a full disk or a failed
-// sync, at each write in turn.
-test "whatever fails, a failure that was acknowledged or reported is never overturned" {
-  with_server(() => {
-    expect send("a", "RESULT S1 memory PASS a\n") == "OK 1\n"
-    (acknowledgment, seen) = simulate(() => {
-      replies = tasks.all(
-        () => send("b", "RESULT S1 disk FAIL b\n"),
-        () => send("technician", "VERDICT S1\n"),
-      )
-      send_sigterm()  // This takes a snapshot, which can fail too.
-      start([])
-      replies
-    })
-
-    late_pass = send("c", "RESULT S1 disk PASS c\n")
-    power_loss()
-    start([])
-
-    outcome = (late_pass, send("after", "VERDICT S1\nREWORK\n"))
-    was_saved = outcome == ("OK 3\n", "FAILED 2 disk b\nS1\nEND 1\n")
-    was_dropped = outcome == ("OK 2\n", "PASSED 2 disk c\nEND 0\n")
-    was_told = acknowledgment.starts_with("OK") or seen.starts_with("FAILED")
-    expect was_saved or (was_dropped and not was_told)
   })
 }

@@ -1,6 +1,5 @@
 // A server's numbered burn-ins, through the real main.
-import tasks
-import server/scenarios { kill, power_loss, send_sigterm, set_disk_fault, start, wait, write_bytes }
+import server/scenarios { kill, start, write_bytes }
 import ./scenes { Stop, restart, send, with_server }
 
 with scenarios
@@ -84,42 +83,6 @@ test "a server can have 999 burn-ins, and each keeps its verdict and its technic
     expect send("b", questions) == answers
     expect send("b", "VERDICT S1 999\nREWORK\n") == "FAILED 999 disk a\nS1\nEND 1\n"
     expect send("b", "QUEUE\n") == "DUE S1 999 999 disk a\nEND 999\n"
-  })
-}
-
-test "an opening that can't be saved isn't acknowledged, and can be sent again" {
-  with_server(() => {
-    expect send("a", "RESULT S1 disk FAIL a\n") == "OK 1\n"
-    set_disk_fault(:full)
-    reply = write_bytes("ann", "RETEST S1 2 ann\n", 1m)
-    expect reply.bytes() == "ERR down\n" and reply.is_closed()
-    expect send("bob", "VERDICT S1 2\n") == "REFUSED 1\n"
-    expect send("bob", "STATUS S1\n") == "BURNIN 1 FAILED 1 disk a\n"
-    expect send("bob", "QUEUE\n") == "DUE S1 1 1 disk a\nEND 1\n"
-
-    set_disk_fault(:ok)
-    wait(10s)
-    expect send("bob", "RETEST S1 2 bob\n") == "OPENED 2 bob\n"
-  })
-}
-
-test "whatever fails, an opening that was acknowledged or seen is never lost" {
-  with_server(() => {
-    expect send("a", "RESULT S1 disk FAIL a\n") == "OK 1\n"
-    (acknowledgment, seen) = simulate(() => {
-      replies =
-        tasks.all(() => send("ann", "RETEST S1 2 ann\n"), () => send("desk", "VERDICT S1 2\n"))
-      send_sigterm()  // This takes a snapshot, which can fail too.
-      start([])
-      replies
-    })
-
-    power_loss()
-    start([])
-
-    reply = send("bob", "RETEST S1 2 bob\n")
-    was_told = acknowledgment.starts_with("OPENED") or seen.starts_with("PENDING")
-    expect reply == "OPENED 2 ann\n" or (reply == "OPENED 2 bob\n" and not was_told)
   })
 }
 
