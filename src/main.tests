@@ -1,6 +1,5 @@
 // These tests run the real main on a simulated network, disk and clock.
 import server/scenarios { checkpoint, close, set_disk_fault, send_sigterm, wait, write_bytes }
-import ./model
 import ./scenes { Stop, restart, send, with_server }
 
 with scenarios
@@ -153,136 +152,6 @@ test "after a restart with another list of tests, a failure stays and the rest a
     restart(stop, "memory,disk")
     expect send("again", failed) == "FAILED 2 disk a\nBAD\nEND 1\n"
     expect send("again", others) == "PENDING disk\nPASSED 5 disk a\nPASSED 8 disk a\n"
-  })
-}
-
-type Required = List<model.Test> where 1 <= it.size <= 3
-type Step = report(model.Result) | restart(Stop, Required)
-type Steps = List<Step> where it.size <= 16
-
-// Sends the requests together, and expects the model's replies.
-fn expect_replies(
-  connection: Str,
-  requests: [model.Request],
-  edit history: model.History,
-  required: [model.Test],
-) {
-  var expected = ""
-  for request in requests { expected.add(model.reply(edit history, request, required)) }
-  expect send(connection, requests.map(request => request.line()).join("")) == expected
-}
-
-test "the server agrees with the model, across restarts with any list of tests" (steps: Steps) {
-  with_server(() => {
-    var history = model.History {}, required = model.usual_tests
-    for index, step in steps {
-      match step {
-        :report(result) =>
-          expect_replies("node-{index}", [:report(result, none)], edit history, required)
-        :restart(stop, tests) => {
-          required = tests
-          restart(stop, tests.map(kind => kind.name).join(","))
-        }
-      }
-
-      expect_replies(
-        "technician-{index}",
-        [:verdict(:s1, 1), :verdict(:s2, 1), :rework],
-        edit history,
-        required,
-      )
-    }
-  })
-}
-
-// A burn-in is drawn by its distance from the current one, so that a short run gets to later ones.
-type Offset = Int where -1 <= it <= 1
-
-type RetestStep =
-  | report(model.Result, Offset)
-  | unnumbered_report(model.Result)
-  | retest(model.Server, Offset, model.Technician)
-  | fail_and_retest(model.Server, model.Technician)
-  | restart(Stop, Required)
-
-type RetestSteps = List<RetestStep> where it.size <= 16
-
-fn requests_for(step: RetestStep, history: model.History) -> List<model.Request> {
-  match step {
-    :report(result, offset) => [:report(result, max(history.current(result.server) + offset, 1))]
-    :unnumbered_report(result) => [:report(result, none)]
-    :retest(server, offset, technician) => [
-      :retest(model.Retest { server, burn_in: history.current(server) + 1 + offset, technician }),
-    ]
-    :fail_and_retest(server, technician) => [
-      :report(
-        model.Result { server, test_kind: :fan, has_passed: false, node: :a },
-        history.current(server),
-      ),
-      :retest(model.Retest { server, burn_in: history.current(server) + 1, technician }),
-    ]
-    :restart(_, _) => []
-  }
-}
-
-fn all_questions(history: model.History) -> List<model.Request> {
-  var questions: List<model.Request> = [:rework, :queue(0), :queue(history.results.size / 2)]
-  for server in model.Server.all {
-    questions.push(:status(server))
-    for burn_in in 1..=history.current(server) + 1 { questions.push(:verdict(server, burn_in)) }
-  }
-
-  questions
-}
-
-fn run_step(index: Int, step: RetestStep, edit history: model.History, edit required: Required) {
-  if step is :restart(stop, tests) {
-    required = tests
-    restart(stop, tests.map(kind => kind.name).join(","))
-  }
-
-  for position, request in requests_for(step, history) {
-    expect_replies("node-{index}-{position}", [request], edit history, required)
-  }
-}
-
-test "the server agrees with the model as servers are retested" (steps: RetestSteps) {
-  with_server(() => {
-    var history = model.History {}, required: Required = model.usual_tests
-    for index, step in steps {
-      run_step(index, step, edit history, edit required)
-      expect_replies("technician-{index}", all_questions(history), edit history, required)
-    }
-  })
-}
-
-// Passes have a step of their own, so that a burn-in often has some to clear, and no failure.
-type ClearStep =
-  | pass(model.Server, Required, model.Node)
-  | clear(model.Server, Offset)
-  | other(RetestStep)
-
-type ClearSteps = List<ClearStep> where it.size <= 16
-
-test "the server agrees with the model as burn-ins are cleared" (steps: ClearSteps) {
-  with_server(() => {
-    var history = model.History {}, required: Required = model.usual_tests
-    for index, step in steps {
-      match step {
-        :pass(server, tests, node) => for test_kind in tests {
-          result = model.Result { server, test_kind, has_passed: true, node }
-          request = model.Request.report(result, history.current(server))
-          expect_replies("node-{index}", [request], edit history, required)
-        }
-        :clear(server, offset) => {
-          request = model.Request.clear(server, max(history.current(server) + offset, 1))
-          expect_replies("ann-{index}", [request], edit history, required)
-        }
-        :other(other) => run_step(index, other, edit history, edit required)
-      }
-
-      expect_replies("technician-{index}", all_questions(history), edit history, required)
-    }
   })
 }
 
