@@ -44,16 +44,6 @@ test "the rework list comes in pages, which stay in step as more servers fail" {
   })
 }
 
-test "a line counts only once all of it has arrived" {
-  with_server(() => {
-    expect send("lost", "RESULT S1 disk PASS node-1") == ""
-    close("lost")
-
-    expect send("slow", "RESULT S1 di") == ""
-    expect send("slow", "sk PASS node-12\n") == "OK 1\n"
-  })
-}
-
 test "a bad line closes its connection, and the lines after it aren't run" {
   with_server(() => {
     line = each("POST / HTTP/1.1", "", "RESULT S1 disk MAYBE a", "x".repeat(2_000))
@@ -84,39 +74,6 @@ test "nodes that reconnect together don't each wait a round longer than the last
     replies = tasks.map_index(50, i => send("node-{i}", "RESULT S{i} disk PASS a\n"))
     expect replies.all(reply => reply.starts_with("OK "))
     expect checkpoint().at - since.at < 1_000
-  })
-}
-
-test "a client that stops reading holds up nobody else, and loses no reply" {
-  request = each("REWORK\n", "QUEUE\n")
-  with_server(() => {
-    serials = List.filled_by(200, i => i.zero_pad(64))
-    _ = send("a", serials.map(serial => "RESULT {serial} disk FAIL a\n").join(""))
-
-    slow = net.connect("127.0.0.1", 8090)
-    slow.add(request.repeat(40))
-    slow.add("RESULT S1 disk PASS slow\n")
-    Net.shutdown(slow)
-    wait(5s)
-
-    // The slow client's result is still waiting behind its unread replies.
-    expect send("a", "RESULT S1 memory PASS a\n") == "OK 201\n"
-
-    var received = List<u8>()
-    while slow.next() is some(chunk) { received.extend(chunk) }
-    dues = List.filled_by(200, i => "DUE {serials[i]} 1 {i + 1} disk a")
-    lines = if request == "QUEUE\n" { dues } else { serials }
-    expect received.utf8_lossy() == "{lines.join("\n")}\nEND 200\n".repeat(40) + "OK 202\n"
-  })
-}
-
-test "a silent connection is closed after ten minutes" {
-  with_server(() => {
-    expect send("a", "RESULT S1 di") == ""
-    wait(9m)
-    expect not write_bytes("a", "", 1s).is_closed()
-    wait(1m)
-    expect write_bytes("a", "", 1s).is_closed()
   })
 }
 

@@ -1,10 +1,107 @@
-// How a connection ends after an error, whatever its client does meanwhile.
+// Clients that read slowly, never read or fall silent, and how their connections end.
 import net
 import tasks
-import server/scenarios { checkpoint, send_sigterm, set_disk_fault, wait }
+import server/scenarios { checkpoint, send_sigterm, set_disk_fault, wait, write_bytes }
 import ./scenes { fail_servers, read_to_end, send, with_server }
 
 with scenarios
+
+test "a silent connection is closed after ten minutes" {
+  with_server(() => {
+    expect send("a", "RESULT S1 di") == ""
+    wait(9m)
+    expect not write_bytes("a", "", 1s).is_closed()
+    wait(1m)
+    expect write_bytes("a", "", 1s).is_closed()
+  })
+}
+
+test "a client that stops reading holds up nobody else, and loses no reply" {
+  request = each("REWORK\n", "QUEUE\n")
+  with_server(() => {
+    rework_page = fail_servers(200)
+    dues = List.filled_by(200, i => "DUE {i.zero_pad(64)} 1 {i + 1} disk a\n")
+    page = if request == "QUEUE\n" { "{dues.join("")}END 200\n" } else { rework_page }
+
+    slow = net.connect("127.0.0.1", 8090)
+    slow.add(request.repeat(40))
+    slow.add("RESULT S1 disk PASS slow\n")
+    Net.shutdown(slow)
+    wait(5s)
+
+    // The slow client's result is still waiting behind its unread replies.
+    expect send("node", "RESULT S1 memory PASS a\n") == "OK 201\n"
+    expect read_to_end(slow).utf8_lossy() == page.repeat(40) + "OK 202\n"
+  })
+}
+
+// Opens a connection that's owed far more replies than its socket can hold, and returns it with
+// those replies.
+fn connect_with_backlog() -> (net.Conn, Text) {
+  page = fail_servers(200)
+  socket = net.connect("127.0.0.1", 8090)
+  socket.add("REWORK\n".repeat(40) + "RESULT S1 disk FAIL slow\n")
+  Net.shutdown(socket)
+  (socket, page.repeat(40) + "OK 201\n")
+}
+
+test "a client that reads something within each minute gets all of its replies" {
+  with_server(() => {
+    (slow, owed) = connect_with_backlog()
+    var received = List<u8>()
+    for _ in 0..3 {
+      wait(59s)
+      received.extend(slow.next() else panic("the connection was closed"))
+    }
+
+    expect received.size < owed.size
+    expect received + read_to_end(slow) == owed.bytes
+  })
+}
+
+test "a client that reads nothing for a minute is closed, and its waiting requests aren't run" {
+  with_server(() => {
+    (slow, _) = connect_with_backlog()
+    wait(61s)
+    expect read_to_end(slow) fails e and e.cause is :gone
+    expect send("technician", "VERDICT S1\n") == "PENDING memory disk\n"
+  })
+}
+
+test "a client that doesn't read can't make the server take in requests without limit" {
+  with_server(() => {
+    (page, slow) = (fail_servers(200), net.connect("127.0.0.1", 8090))
+    flood = "REWORK\n".repeat(100_000)
+    expect tasks.limit_waits(30s, () => slow.add(flood)) fails e and e.cause is :timed_out
+    expect send("technician", "REWORK\n") == page
+  })
+}
+
+test "a slow reader gets its last replies before its connection is closed" {
+  page_count = each(1..=3)  // One of these leaves the connection with no room for the rest.
+  with_server(() => {
+    (page, slow) = (fail_servers(1_000), net.connect("127.0.0.1", 8090))
+    slow.add("REWORK\n".repeat(page_count) + "VERDICT S1\n".repeat(60) + "bad line\n")
+    wait(5s)
+    expect read_to_end(slow).utf8_lossy()
+      == page.repeat(page_count) + "PENDING memory disk\n".repeat(60) + "ERR bad\n"
+  })
+}
+
+test "a shutdown gives a slow reader time to take whole replies" {
+  with_server(() => {
+    (slow, owed) = connect_with_backlog()
+    wait(5s)
+    (_, received) = tasks.all(send_sigterm, () => {
+      wait(2s)
+      read_to_end(slow)
+    })
+
+    expect owed.bytes.starts_with(received) and received.ends_with("END 200\n")
+  })
+}
+
+// ## After an error
 
 table Error | line: Str                  | reply: Str {
   bad       | "RESULT X disk MAYBE r\n"  | "ERR bad\n"
