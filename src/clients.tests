@@ -1,6 +1,31 @@
-import server/scenarios
+// How the event loop shares its rounds among the clients, and that it forgets those that are gone.
+import server/scenarios { checkpoint, set_disk_fault, wait }
+import ./scenes { send, with_server }
 
 with scenarios
+
+test "a node's long backlog is acknowledged in order" {
+  with_server(() => {
+    expect send("a", "RESULT S1 disk PASS a\n".repeat(500))
+      == List.filled_by(500, i => "OK {i + 1}\n").join("")
+  })
+}
+
+test "nodes that reconnect together don't each wait a round longer than the last" {
+  with_server(() => {
+    set_disk_fault(:slow(100ms))
+    busy = net.connect("127.0.0.1", 8090)
+
+    // This keeps every round waiting for the disk.
+    busy.add("RESULT S disk PASS a\n".repeat(2_000))
+    wait(200ms)
+
+    since = checkpoint()
+    replies = tasks.map_index(50, i => send("node-{i}", "RESULT S{i} disk PASS a\n"))
+    expect replies.all(reply => reply.starts_with("OK "))
+    expect checkpoint().at - since.at < 1_000
+  })
+}
 
 // No reply shows this, but an entry that was left behind would cost memory and time in every round.
 test "a client is forgotten once its connection is reset or times out" {

@@ -1,10 +1,45 @@
-// What the log says about the lines that get `ERR bad` or `ERR unopened`.
+// `ERR bad` and `ERR unopened` each end their connection, and are logged once. `ERR down` is in
+// durability.tests, and how an error reaches a slow reader is in slow_clients.tests.
 import net
 import tasks
-import server/scenarios { checkpoint, kill, set_disk_fault, start, wait }
+import server/scenarios { checkpoint, kill, set_disk_fault, start, wait, write_bytes }
 import ./scenes { is_printable, read_to_end, send, send_and_finish, with_server }
 
 with scenarios
+
+test "a bad line closes its connection, and the lines after it aren't run" {
+  with_server(() => {
+    line = each("POST / HTTP/1.1", "", "RESULT S1 disk MAYBE a", "x".repeat(2_000))
+    reply = write_bytes("a", "RESULT S1 disk PASS a\n{line}\nRESULT S1 disk PASS a\n", 1s)
+    expect reply.bytes() == "OK 1\nERR bad\n"
+    expect reply.is_closed()
+    expect send("b", "RESULT S2 disk PASS b\n") == "OK 2\n"
+  })
+}
+
+test "a result for a burn-in that isn't open closes its connection, and nothing after it is run" {
+  // A turn has 64 requests, so what follows may be in the same batch or in the next.
+  earlier_count = each(0, 1, 63, 64)
+  following = each("RESULT S1 disk PASS a\n", "VERDICT S1\n", "bad line\n")
+  with_server(() => {
+    lines =
+      "RESULT S2 disk PASS a\n".repeat(earlier_count) + "RESULT S1 disk FAIL a 2\n" + following
+    reply = write_bytes("a", lines, 1s)
+    acknowledgments = List.filled_by(earlier_count, i => "OK {i + 1}\n").join("")
+    expect reply.bytes() == "{acknowledgments}ERR unopened\n" and reply.is_closed()
+
+    // The log has the whole batch, so a restart has to stop at the same place.
+    if each(true, false) {
+      kill()
+      start([])
+    }
+
+    expect send("b", "VERDICT S1\nREWORK\nRESULT S2 disk PASS b\n")
+      == "PENDING memory disk\nEND 0\nOK {earlier_count + 1}\n"
+  })
+}
+
+// ## The log
 
 // The one log line since the checkpoint has to give back the refused line's exact bytes.
 fn expect_logged(since: scenarios.Checkpoint, error: Str, refused: [u8]) {
@@ -32,7 +67,7 @@ fn expect_refused(earlier_count: EarlierCount, line: [u8], error: Str) {
     since = checkpoint()
     later = "RESULT LATER disk FAIL a 2\nlater\n"
     input = concat([accepted_lines(earlier_count), line, "\r\n", later])
-    expect scenarios.write_bytes("node", input, 10s).bytes().ends_with("{error}\n")
+    expect write_bytes("node", input, 10s).bytes().ends_with("{error}\n")
     expect_logged(since, error, line)
   })
 }

@@ -1,3 +1,7 @@
+// The rules for a verdict, on the Book alone and then through the real main.
+import server/scenarios { close }
+import ./scenes { send, with_server }
+
 const usual_plan: Plan = ["memory", "disk"]
 
 fn first(serial: Serial) -> BurnIn { BurnIn { serial, number: 1 } }
@@ -63,4 +67,26 @@ test "a burn-in that has failed or isn't open can't be cleared" {
   var book = book_of([("disk", :failed)])
   expect not book.clear(BurnIn { serial: "S1", number: each(1, 2) })
   expect book.verdict(first("S1"), usual_plan) is :failed(Citation { number: 1, .. })
+}
+
+// ## Through the real main
+
+test "a server is pending until its last required test passes" with scenarios {
+  with_server(() => {
+    expect send("technician", "VERDICT S1\n") == "PENDING memory disk\n"
+    expect send("a", "RESULT S1 disk PASS a\n") == "OK 1\n"
+    expect send("technician", "VERDICT S1\n") == "PENDING memory\n"
+    expect send("b", "RESULT S1 memory PASS b\n") == "OK 2\n"
+    expect send("technician", "VERDICT S1\n") == "PASSED 2 memory b\n"
+  })
+}
+
+test "passes that arrive after a reconnection don't overturn a failure" with scenarios {
+  with_server(() => {
+    expect send("a", "RESULT S1 memory PASS a\n") == "OK 1\n"
+    close("a")
+    expect send("b", "RESULT s1 disk FAIL b\n") == "OK 2\n"
+    expect send("a", "RESULT S1 memory PASS a\nRESULT S1 disk PASS a\n") == "OK 3\nOK 4\n"
+    expect send("technician", "VERDICT S1\nVERDICT s1\n") == "FAILED 2 disk b\nFAILED 2 disk b\n"
+  })
 }

@@ -1,6 +1,8 @@
 // A collector that started without the failures on record would pass servers that have failed. So
-// when it can't be sure of its data, it mustn't start at all.
+// when it can't be sure of its data, it mustn't start at all, and a stop has to leave data that
+// loads. A stop's effect on slow clients is in slow_clients.tests.
 import net
+import tasks
 import server/scenarios {
   checkpoint, kill, read_file_bytes, remove_file, send_sigterm, set_disk_fault, start, start_build,
   start_command, wait, write_file,
@@ -27,6 +29,8 @@ fn record_failure() {
 fn expect_failure_on_record() {
   expect send("technician", "VERDICT BROKEN\n") == "FAILED 1 disk a\n"
 }
+
+// ## Starting
 
 test "a bad list of tests stops the start with exit code 2" {
   scenarios.run(main.main, autostart: false, () => {
@@ -122,6 +126,27 @@ test "damage to the last sync before a kill drops the rest of that sync, and say
     expect read_file_bytes("data/state_machine.torn") is some(torn) and torn.contains("node0")
     expect send("after", "STATUS S0\nQUEUE\nRESULT X fan PASS a\n")
       == "BURNIN 1 PASSED 2 disk a\nEND 0\nOK 3\n"
+  })
+}
+
+// ## Stopping
+
+test "a shutdown acknowledges the result that's being saved, and doesn't wait for a client" {
+  with_server(() => {
+    idle = net.connect("127.0.0.1", 8090)
+    idle.add("VERDICT S")
+    since = checkpoint()
+    set_disk_fault(:slow(500ms))
+    (reply, _) = tasks.all(
+      () => send("a", "RESULT S1 disk FAIL a\n"),
+      () => {
+        wait(100ms)
+        send_sigterm()
+      },
+    )
+    expect reply == "OK 1\n"
+    expect since.exit_codes() == [0]
+    expect checkpoint().at - since.at < 10_000
   })
 }
 
