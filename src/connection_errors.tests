@@ -3,7 +3,7 @@
 import net
 import tasks
 import server/scenarios { checkpoint, kill, set_disk_fault, start, wait, write_bytes }
-import ./scenes { is_printable, read_to_end, send, send_and_finish, with_server }
+import ./scenes { read_to_end, send, send_and_finish, with_server }
 
 with scenarios
 
@@ -14,6 +14,24 @@ test "a bad line closes its connection, and the lines after it aren't run" {
     expect reply.bytes() == "OK 1\nERR bad\n"
     expect reply.is_closed()
     expect send("b", "RESULT S2 disk PASS b\n") == "OK 2\n"
+  })
+}
+
+test "a request with a word that's missing, extra or out of range is a bad line" {
+  line = each(
+    "RESULT SN1 disk PASS r1 0",
+    "VERDICT SN1 1000",
+    "RETEST SN1 3",
+    "STATUS SN1 2",
+    "QUEUE -1",
+    "CLEAR SN1",
+    "CLEAR SN1 0",
+    "CLEAR SN1 1000",
+    "CLEAR SN1 1 ann",
+  )
+  with_server(() => {
+    reply = write_bytes("a", "{line}\n", 1s)
+    expect reply.bytes() == "ERR bad\n" and reply.is_closed()
   })
 }
 
@@ -41,18 +59,20 @@ test "a result for a burn-in that isn't open closes its connection, and nothing 
 
 // ## The log
 
-// The one log line since the checkpoint has to give back the refused line's exact bytes.
-fn expect_logged(since: scenarios.Checkpoint, error: Str, refused: [u8]) {
+fn is_printable(text: Str) -> Bool { text.bytes.all(byte => ' ' <= byte <= '~') }
+
+// The one log line since the checkpoint has to give back the line's exact bytes.
+fn expect_logged(since: scenarios.Checkpoint, error: Str, sent: [u8]) {
   expect since.log_lines().size == 1
   logged = since.log_lines()[0]
   expect is_printable(logged)
   beginning = "refused a line error=\"{error}\" client=\"127.0.0.1\" line=\""
   expect logged.strip_prefix(beginning)?.strip_suffix("\"") is some(line)
     and not line.has('"')
-    and line.bytes.percent_decode() == refused
+    and line.bytes.percent_decode() == sent
 }
 
-// A turn has 64 requests, so the refused line may be anywhere in the first two.
+// A turn has 64 requests, so the line with the error may be anywhere in the first two.
 type EarlierCount = Int where 0 <= it <= 130
 
 // Each of these is accepted, even the result for a later burn-in.
@@ -62,7 +82,7 @@ fn accepted_lines(count: EarlierCount) -> Text {
 }
 
 // Sends the line amid others, and expects its error to be the last reply and the only one logged.
-fn expect_refused(earlier_count: EarlierCount, line: [u8], error: Str) {
+fn expect_error(earlier_count: EarlierCount, line: [u8], error: Str) {
   with_server(() => {
     since = checkpoint()
     later = "RESULT LATER disk FAIL a 2\nlater\n"
@@ -75,19 +95,33 @@ fn expect_refused(earlier_count: EarlierCount, line: [u8], error: Str) {
 type Junk = List<u8> where it.size <= 1_000
 
 test "a bad line is logged once, whatever its bytes" (earlier_count: EarlierCount, junk: Junk) {
-  expect_refused(earlier_count, concat(["?", junk.filter(byte => byte != '\n')]), "ERR bad")
+  expect_error(earlier_count, concat(["?", junk.filter(byte => byte != '\n')]), "ERR bad")
 }
 
 test "a result for an unopened burn-in is logged once, as it was sent" (count: EarlierCount) {
   line = each("RESULT sn1 disk FAIL a 2", " RESULT\tS  \"%41\\ PASS\ra 003 ")
-  expect_refused(count, line, "ERR unopened")
+  expect_error(count, line, "ERR unopened")
 }
 
 test "the longest line is logged whole, even if every byte has to be escaped" {
-  expect_refused(0, List.filled(1_022, each(u8(0), '\r', '"', '%', '\\', 127, 255)), "ERR bad")
+  expect_error(0, List.filled(1_022, each(u8(0), '\r', '"', '%', '\\', 127, 255)), "ERR bad")
 }
 
-test "a blank line is logged" { expect_refused(0, "", "ERR bad") }
+test "a FAIL that gets an error is logged, and a question that gets REFUSED isn't" {
+  with_server(() => {
+    for (node, error) in [("räck", "ERR bad"), ("r 2", "ERR unopened")] {
+      (since, line) = (checkpoint(), "RESULT SN1 disk FAIL {node}")
+      expect send("node", "{line}\n") == "{error}\n"
+      expect_logged(since, error, line)
+    }
+
+    since = checkpoint()
+    expect send("desk", "VERDICT SN1 2\n") == "REFUSED 1\n"
+    expect since.log_lines().is_empty()
+  })
+}
+
+test "a blank line is logged" { expect_error(0, "", "ERR bad") }
 
 test "a line over the limit is logged as too long" {
   with_server(() => {
@@ -104,7 +138,10 @@ const last_line: Str = "RESULT N disk FAIL r 1\r\n"
 
 type Cut = Int where 0 <= it <= last_line.size
 
-test "wherever the input ends, all of it is answered or refused" (count: EarlierCount, cut: Cut) {
+test "wherever the input ends, all of it is answered or gets ERR bad" (
+  count: EarlierCount,
+  cut: Cut,
+) {
   with_server(() => {
     (since, socket) = (checkpoint(), net.connect("127.0.0.1", 8090))
     socket.add("RESULT S disk PASS a\n".repeat(count) + last_line[..cut])
@@ -112,16 +149,26 @@ test "wherever the input ends, all of it is answered or refused" (count: Earlier
     Net.shutdown(socket)
 
     is_whole = cut == last_line.size
-    is_refused = cut > 0 and not is_whole
+    is_cut_short = cut > 0 and not is_whole
     acknowledgments = List.filled_by(if is_whole { count + 1 } else { count }, i => "OK {i + 1}\n")
     expect read_to_end(socket).utf8_lossy()
-      == acknowledgments.join("") + (if is_refused { "ERR bad\n" } else { "" })
+      == acknowledgments.join("") + (if is_cut_short { "ERR bad\n" } else { "" })
     expect send("desk", "VERDICT N\n").starts_with("FAILED") == is_whole
-    if is_refused {
+    if is_cut_short {
       expect_logged(since, "ERR bad", last_line[..cut])
     } else {
       expect since.log_lines().is_empty()
     }
+  })
+}
+
+test "a last FAIL with no line ending is logged, and doesn't count" {
+  with_server(() => {
+    since = checkpoint()
+    expect send_and_finish("RESULT N memory PASS r\nRESULT N disk PASS r\nRESULT N disk FAIL r")
+      == "OK 1\nOK 2\nERR bad\n"
+    expect send_and_finish("STATUS N\n") == "BURNIN 1 PASSED 2 disk r\n"
+    expect_logged(since, "ERR bad", "RESULT N disk FAIL r")
   })
 }
 
@@ -134,7 +181,7 @@ test "any bytes after the last line ending are a bad line, even blank ones" {
   })
 }
 
-test "nodes that are refused together each get their own line in the log" {
+test "nodes that get errors together each have their own line in the log" {
   with_server(() => {
     set_disk_fault(:slow(100ms))  // so that they share rounds
     since = checkpoint()
@@ -149,7 +196,7 @@ test "nodes that are refused together each get their own line in the log" {
   })
 }
 
-test "a refusal isn't logged again when the data is loaded" {
+test "an error isn't logged again when the data is loaded" {
   with_server(() => {
     expect send("node", "RESULT S1 disk FAIL a 2\n") == "ERR unopened\n"
     kill()

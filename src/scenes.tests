@@ -1,7 +1,7 @@
 // What the tests of the running server share. They run the real main on a simulated network, disk
 // and clock.
 import net
-import server/scenarios { kill, power_loss, send_sigterm, start, write_bytes }
+import server/scenarios { close, kill, power_loss, send_sigterm, start, write_bytes }
 import ./main
 
 // The command line for a collector that requires these tests, such as "memory,disk".
@@ -33,12 +33,13 @@ pub fn send_and_finish(text: Str) -> Text {
   read_to_end(socket).utf8_lossy()
 }
 
-// One line of a ticket's case, on the connection "first". A slash separates the reply's lines.
-pub fn expect_exchange(request: Str, reply: Str) {
-  expect send("first", "{request}\n") == "{reply.replace(" / ", "\n")}\n"
-}
+// The name of the connection that `expect_exchange` uses.
+pub const exchanger: Str = "exchanger"
 
-pub fn is_printable(text: Str) -> Bool { text.bytes.all(byte => ' ' <= byte <= '~') }
+// Sends one request, and expects its reply, whose lines are separated by slashes here.
+pub fn expect_exchange(request: Str, reply: Str) {
+  expect send(exchanger, "{request}\n") == "{reply.replace(" / ", "\n")}\n"
+}
 
 // Fails this many servers with the longest serial numbers, and returns the reply to `REWORK`.
 pub fn fail_servers(count: Size) -> Text {
@@ -58,4 +59,10 @@ pub fn restart(stop: Stop, tests: Str = "memory,disk") {
   }
 
   start(arguments(tests))
+}
+
+// Restarts the collector, and has the next `expect_exchange` connect again.
+pub fn restart_between_exchanges(stop: Stop, tests: Str = "memory,disk") {
+  close(exchanger)
+  restart(stop, tests)
 }
