@@ -172,6 +172,16 @@ test "a last FAIL with no line ending is logged, and doesn't count" {
   })
 }
 
+test "a client gets only its first error, and only that is logged" {
+  with_server(() => {
+    since = checkpoint()
+    expect send_and_finish("RESULT T memory PASS r\nRESULT T disk FAIL r 2\nRESULT T disk FAIL r")
+      == "OK 1\nERR unopened\n"
+    expect_logged(since, "ERR unopened", "RESULT T disk FAIL r 2")
+    expect send("desk", "STATUS T\n") == "BURNIN 1 PENDING disk\n"
+  })
+}
+
 test "any bytes after the last line ending are a bad line, even blank ones" {
   rest = each(" ", "\r", "STATUS S", "STATUS S".pad_end(1_024))
   with_server(() => {

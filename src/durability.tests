@@ -1,6 +1,8 @@
 // Nothing is acknowledged until it's saved, and nothing that was acknowledged is lost.
 import tasks
-import server/scenarios { power_loss, send_sigterm, set_disk_fault, start, wait, write_bytes }
+import server/scenarios {
+  checkpoint, power_loss, send_sigterm, set_disk_fault, start, wait, write_bytes,
+}
 import ./scenes { restart, send, with_server }
 
 with scenarios
@@ -21,8 +23,10 @@ test "results are numbered in the order received, even across a power failure" {
 // Sends the requests while the disk is full, runs `while_full`, and then gives the disk room again.
 fn expect_down_on_full_disk(requests: Str, while_full: fn()) {
   set_disk_fault(:full)
+  since = checkpoint()
   reply = write_bytes("unsaved", requests, 1m)
   expect reply.bytes() == "ERR down\n" and reply.is_closed()
+  expect since.was_logged("can't serve a request: ")
   while_full()
 
   set_disk_fault(:ok)

@@ -44,3 +44,12 @@ test "after a restart with another list of tests, a failure stays and the rest a
     expect send("again", others) == "PENDING disk\nPASSED 5 disk a\nPASSED 8 disk a\n"
   })
 }
+
+test "missing tests are named once each, in the list's order" {
+  with_server(() => {
+    expect send("node", "RESULT T memory PASS r\n") == "OK 1\n"
+    restart(:clean, "fan,Disk,fan,memory")
+    expect send("desk", "STATUS NEW\n") == "BURNIN 1 PENDING fan Disk memory\n"
+    expect send("desk", "STATUS T\n") == "BURNIN 1 PENDING fan Disk\n"
+  })
+}

@@ -1,3 +1,7 @@
+// How requests are spelled, for the parser alone and then through the real main.
+import server/scenarios { write_bytes }
+import ./scenes { expect_exchange, with_server }
+
 test "a result's serial number is read in capitals, and its other names as they are" {
   expect parse("RESULT sn-1a Disk FAIL rack4/b 1") is some(:report(report))
     and report == Report { serial: "SN-1A", test_name: "Disk", outcome: :failed, node: "rack4/b" }
@@ -44,3 +48,41 @@ expect parse("REWORK -1") is none
 expect parse("REWORK 99999999999999999999") is none
 
 test "no line makes the parser panic" (line: [u8]) { _ = parse(line) }
+
+// ## Through the real main
+
+test "only a serial number ignores case" with scenarios {
+  with_server(() => {
+    expect_exchange("RESULT sn1 Disk PASS Rack", "OK 1")
+    expect_exchange("RESULT Sn1 memory PASS Rack", "OK 2")
+    expect_exchange("STATUS sN1", "BURNIN 1 PENDING disk")
+    expect_exchange("RESULT sn1 Disk FAIL Rack", "OK 3")
+    expect_exchange("RETEST sn1 2 Ann", "OPENED 2 Ann")
+    expect_exchange("VERDICT SN1", "FAILED 3 Disk Rack")
+
+    line = each("status SN1", "RESULT SN1 disk fail r")
+    expect write_bytes("lower-case", "{line}\n", 1s).bytes() == "ERR bad\n"
+    expect_exchange("STATUS SN1", "BURNIN 2 PENDING memory disk")
+  })
+}
+
+test "a serial number may be one of the protocol's own words" with scenarios {
+  with_server(() => {
+    expect_exchange("RESULT end disk FAIL PASS", "OK 1")
+    expect_exchange("RESULT more FAIL FAIL r", "OK 2")
+    expect_exchange("RESULT fail FAIL PASS FAIL", "OK 3")
+    expect_exchange("STATUS FAIL", "BURNIN 1 PENDING memory disk")
+    expect_exchange("REWORK", "END / MORE / END 2")
+    expect_exchange("QUEUE", "DUE END 1 1 disk PASS / DUE MORE 1 2 FAIL r / END 2")
+  })
+}
+
+test "every number in a request may have leading zeros" with scenarios {
+  with_server(() => {
+    for n in 1..=3 { expect_exchange("RESULT S{n} disk FAIL r 01", "OK {n}") }
+    expect_exchange("RETEST S1 002 bob", "OPENED 2 bob")
+    expect_exchange("REWORK 02", "S3 / END 3")
+    expect_exchange("QUEUE 002", "DUE S3 1 3 disk r / END 3")
+    expect_exchange("QUEUE 009", "END 9")
+  })
+}

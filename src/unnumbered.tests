@@ -12,6 +12,22 @@ test "burn-in 1 is always open, and is the one that a pass or a VERDICT means wi
   })
 }
 
+test "a FAIL with no number fails a cleared retest, and its repeat doesn't move it in the queue" {
+  with_server(() => {
+    for n in 1..=3 { expect_exchange("RESULT S{n} disk FAIL r", "OK {n}") }
+    for n in 1..=2 { expect_exchange("RETEST S{n} 2 ann", "OPENED 2 ann") }
+    expect_exchange("RESULT S1 disk PASS r 2", "OK 4")
+    expect_exchange("CLEAR S1 2", "CLEARED 2")
+    expect_exchange("RESULT S1 fan FAIL r", "OK 5")
+    expect_exchange("RESULT S2 disk FAIL r", "OK 6")
+    expect_exchange("RESULT S1 fan FAIL again", "OK 7")
+    expect_exchange("QUEUE", "DUE S3 1 3 disk r / DUE S1 2 5 fan r / DUE S2 2 6 disk r / END 6")
+
+    restart_between_exchanges(:clean, "fan,Disk,fan,memory")
+    expect_exchange("STATUS S1", "BURNIN 2 FAILED 5 fan r")
+  })
+}
+
 // ## A server that keeps failing, in stages that build on each other
 
 fn failing_the_retest() {
