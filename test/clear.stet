@@ -1,24 +1,17 @@
 // Runs the built server with a million servers on record, and the longest names allowed. A CLEAR
 // has to be about as quick as with a few thousand, and has to outlast a kill and a clean stop.
-import exec
 import net
-import settings
 import tasks
-import ./collector { Session, exchange, start }
+import ./collector { Session, exchange }
+import ./timing { few }
 
-const few = 5_000
 const many = 1_000_000
 
 // These load the servers together, so that they share their waits for the disk.
 const node_count = 100
 
-const attempts = 40
 const clears_per_attempt = 60
-const cleared_count = attempts * clears_per_attempt
-
-// The best times differ by far less than this. Work that grew with the number of servers would take
-// 200 times as long.
-const max_slowdown = 5
+const cleared_count = timing.attempts * clears_per_attempt
 
 fn name(n: Int) -> Text { n.zero_pad(64) }
 
@@ -38,38 +31,32 @@ fn pass_servers(port: net.Port, count: Int) {
   })
 }
 
-fn time_clears(edit session: Session, attempt: Int) -> Duration {
+fn clear_servers(edit session: Session, attempt: Int) {
   numbers = numbers_from(attempt * clears_per_attempt, clears_per_attempt)
-  began = Clock.monotonic()
   exchange(edit session, numbers, n => "CLEAR {name(n)} 1", _ => "CLEARED 1")
-  Clock.monotonic() - began
 }
 
-// Takes turns with a second collector, so that whatever else the machine is doing slows both.
-fn compare_with_few_servers(port: net.Port, other_port: net.Port) {
-  server = start(other_port, folder: "few")
-  pass_servers(other_port, few)
-
-  var large = Session(port), small = Session(other_port), with_few = forever, with_many = forever
-  for attempt in 0..attempts {
-    with_few = min(with_few, time_clears(edit small, attempt))
-    with_many = min(with_many, time_clears(edit large, attempt))
-  }
-
-  Console.print("clears: {with_few} with few servers, and {with_many} with many")
-  if with_many > with_few * max_slowdown { panic("CLEAR is slower with many servers") }
-  _ = exec.stop(server, :kill, 10s)
+fn compare_with_few_servers(port: net.Port) {
+  timing.with_small_collector(small_port => {
+    pass_servers(small_port, few)
+    var large = Session(port), small = Session(small_port)
+    timing.expect_about_as_quick(
+      "clears",
+      on_small: attempt => clear_servers(edit small, attempt),
+      on_large: attempt => clear_servers(edit large, attempt),
+    )
+  })
 }
 
 fn main() {
-  port = settings.port("PORT") else panic("PORT isn't set")
-  first_run = start(port)
+  port = collector.first_port()
+  first_run = collector.start(port)
   pass_servers(port, many)
-  compare_with_few_servers(port, net.Port(port + 1))
-  _ = exec.stop(first_run, :kill, 10s)
+  compare_with_few_servers(port)
+  collector.kill(first_run)
 
   for _ in 0..2 {
-    server = start(port)
+    server = collector.start(port)
     var session = Session(port)
     exchange(
       edit session,
@@ -77,6 +64,6 @@ fn main() {
       n => "VERDICT {name(n)}",
       n => if n < cleared_count { "PENDING memory disk" } else { "PENDING memory" },
     )
-    if exec.stop(server, :term, 2m) is not :exited(0) { panic("the server didn't stop cleanly") }
+    collector.stop_cleanly(server, timeout: 2m)
   }
 }

@@ -1,6 +1,7 @@
-// How the scripts start the built server, and talk to it.
+// How the scripts start and stop the built server, and talk to it.
 import exec
 import net
+import settings
 import streams
 
 pub type Session { pub socket: net.Conn, lines: streams.LineReader = streams.LineReader.new(1_024) }
@@ -12,7 +13,14 @@ pub fn Session.read_line(edit self) -> Text {
   @lines.line().utf8_lossy()
 }
 
-pub fn start(port: net.Port, settings: List<exec.EnvVar> = [], folder: Str = "data") -> exec.Child {
+// A script may use the next few ports too.
+pub fn first_port() -> net.Port { settings.port("PORT") else panic("PORT isn't set") }
+
+pub fn start(
+  port: net.Port,
+  variables: List<exec.EnvVar> = [],
+  folder: Str = "data",
+) -> exec.Child {
   program = Env.get("PROGRAM") else panic("PROGRAM isn't set")
   command = exec.any_program(program, [
     "--listen",
@@ -22,11 +30,21 @@ pub fn start(port: net.Port, settings: List<exec.EnvVar> = [], folder: Str = "da
     "--tests",
     "memory,disk",
   ])
-  :started(server) = exec.start(command, exec.Start { output: :pipe, error: :inherit, settings })
-    else panic("the server didn't start")
+  :started(server) = exec.start(command, exec.Start {
+    output: :pipe,
+    error: :inherit,
+    settings: variables,
+  }) else panic("the server didn't start")
+
   if Exec.stream(server, :output)?.next() is none { panic("the server didn't start") }
   server
 }
+
+pub fn stop_cleanly(take server: exec.Child, timeout: Duration = 30s) {
+  if exec.stop(server, :term, timeout) is not :exited(0) { panic("the server didn't stop cleanly") }
+}
+
+pub fn kill(take server: exec.Child) { _ = exec.stop(server, :kill, 10s) }
 
 // Sends a request for each number, and checks its reply.
 pub fn exchange(

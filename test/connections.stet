@@ -1,9 +1,7 @@
 // The built server serves 4,000 connections at once. One more waits, and is served when there's
 // room. That many connections are too slow to simulate.
-import exec
-import settings
 import tasks
-import ./collector { Session, start }
+import ./collector { Session }
 
 const max_connections = 4_000
 
@@ -26,8 +24,8 @@ fn expect_silence(session: Session) {
 }
 
 fn main() {
-  port = settings.port("PORT") else panic("PORT isn't set")
-  server = start(port)
+  port = collector.first_port()
+  server = collector.start(port)
 
   var served = List<Session>()
   for _ in 0..max_connections {
@@ -48,5 +46,5 @@ fn main() {
   expect_reply(edit waiting, "OK 1")
 
   served.clear()
-  if exec.stop(server, :term, 30s) is not :exited(0) { panic("the server didn't stop cleanly") }
+  collector.stop_cleanly(server)
 }

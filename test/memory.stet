@@ -3,8 +3,7 @@
 import exec
 import io
 import net
-import settings
-import ./collector { Expected, Session, check_verdicts, start }
+import ./collector { Expected, Session, check_verdicts }
 
 // A repeated result comes from this node. It's logged, but a snapshot leaves it out.
 const repeating_node: Str = "only-in-the-log"
@@ -19,7 +18,7 @@ table Load   | name_size: Size | fails_one_in: Int {
 }
 
 fn start_small(port: net.Port) -> exec.Child {
-  start(port, [exec.EnvVar { name: "STET_MEMORY", value: "32M" }])
+  collector.start(port, [exec.EnvVar { name: "STET_MEMORY", value: "32M" }])
 }
 
 // Streams one more rack's results, and adds each server whose results were all acknowledged.
@@ -61,7 +60,7 @@ fn is_repeat_on_disk() -> Bool {
 
 fn check_and_stop(take server: exec.Child, port: net.Port, servers: [Expected]) {
   check_verdicts(port, servers)
-  if exec.stop(server, :term, 30s) is not :exited(0) { panic("the server didn't stop cleanly") }
+  collector.stop_cleanly(server)
   if is_repeat_on_disk() {
     panic("the stop left a log, which another build would refuse")
   }
@@ -91,7 +90,7 @@ fn fill(port: net.Port, load: Load) {
 }
 
 fn main() {
-  port = settings.port("PORT") else panic("PORT isn't set")
+  port = collector.first_port()
   for load in Load.all {
     fill(port, load)
     io.remove_tree("data")

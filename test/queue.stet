@@ -1,21 +1,14 @@
 // Runs the built server with 100,000 servers in the queue, and the longest names allowed. A page
 // and a RETEST have to be about as quick as with a few thousand, and a reader mustn't miss anyone.
-import exec
 import net
-import settings
 import tasks
-import ./collector { Session, exchange, start }
+import ./collector { Session, exchange }
+import ./timing { few }
 
-const few = 5_000
 const many = 100_000
 
-const attempts = 40
 const retests_per_attempt = 60
-const timed_retests = attempts * retests_per_attempt
-
-// The best times differ by far less than this. Work that grew with the queue would take over 20
-// times as long.
-const max_slowdown = 5
+const timed_retests = timing.attempts * retests_per_attempt
 
 // Server n is failed by result n.
 fn name(n: Int) -> Text { n.zero_pad(64) }
@@ -56,9 +49,8 @@ fn read_queue(port: net.Port) -> List<Int> {
 // The last page is short, so that a search for its start would show.
 type Work = first_page | last_page | retests
 
-fn time_work(edit session: Session, work: Work, attempt: Int, last: Int) -> Duration {
+fn do_work(edit session: Session, work: Work, attempt: Int, last: Int) {
   var listed = List<Int>()
-  began = Clock.monotonic()
   match work {
     :first_page => _ = read_page(edit session, 0, edit listed)
     :last_page => _ = read_page(edit session, last - 1, edit listed)
@@ -67,35 +59,28 @@ fn time_work(edit session: Session, work: Work, attempt: Int, last: Int) -> Dura
       List.filled_by(retests_per_attempt, i => attempt * retests_per_attempt + i + 1),
     )
   }
-
-  Clock.monotonic() - began
 }
 
-// Takes turns with a second collector, so that whatever else the machine is doing slows both.
-fn compare_with_short_queue(edit session: Session, last: Int, port: net.Port) {
-  server = start(port, folder: "short")
-  var short = Session(port)
-  fail_servers(edit short, few)
-  for work in Work.all {
-    var with_few = forever, with_many = forever
-    for attempt in 0..attempts {
-      with_few = min(with_few, time_work(edit short, work, attempt, few))
-      with_many = min(with_many, time_work(edit session, work, attempt, last))
+fn compare_with_short_queue(edit large: Session, last: Int) {
+  timing.with_small_collector(small_port => {
+    var small = Session(small_port)
+    fail_servers(edit small, few)
+    for work in Work.all {
+      timing.expect_about_as_quick(
+        work.name,
+        on_small: attempt => do_work(edit small, work, attempt, few),
+        on_large: attempt => do_work(edit large, work, attempt, last),
+      )
     }
-
-    Console.print("{work.name}: {with_few} with a short queue, and {with_many} with a long one")
-    if with_many > with_few * max_slowdown { panic("a long queue is slower") }
-  }
-
-  _ = exec.stop(server, :kill, 10s)
+  })
 }
 
 fn main() {
-  port = settings.port("PORT") else panic("PORT isn't set")
-  first_run = start(port)
+  port = collector.first_port()
+  first_run = collector.start(port)
   var session = Session(port)
   fail_servers(edit session, timed_retests + many)
-  compare_with_short_queue(edit session, timed_retests + many, net.Port(port + 1))
+  compare_with_short_queue(edit session, timed_retests + many)
 
   // Two technicians retest two thirds of the servers, from both ends, while a third reads.
   queued = List.filled_by(many, i => timed_retests + i + 1)
@@ -110,10 +95,10 @@ fn main() {
   )
   if listed.filter(n => n % 3 == 0) != staying { panic("the reader missed a server") }
 
-  _ = exec.stop(first_run, :kill, 10s)
+  collector.kill(first_run)
   for _ in 0..2 {
-    server = start(port)
+    server = collector.start(port)
     if read_queue(port) != staying { panic("the queue is wrong after a restart") }
-    if exec.stop(server, :term, 30s) is not :exited(0) { panic("the server didn't stop cleanly") }
+    collector.stop_cleanly(server)
   }
 }

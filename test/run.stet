@@ -1,10 +1,8 @@
 // Runs the built server on real sockets and a real disk. 500 nodes stream the results of 100,000
 // servers with the longest names allowed, the server is killed, and a technician reads them back.
-import exec
 import net
-import settings
 import tasks
-import ./collector { Expected, Session, check_verdicts, start }
+import ./collector { Expected, Session, check_verdicts }
 
 const node_count = 500
 const servers_per_node = 200
@@ -51,12 +49,12 @@ fn read_rework_list(edit session: Session) -> List<Text> {
 }
 
 fn main() {
-  port = settings.port("PORT") else panic("PORT isn't set")
-  first_run = start(port)
+  port = collector.first_port()
+  first_run = collector.start(port)
   servers = tasks.map_index(node_count, node => run_node(port, node)).flat_map(rack => rack)
-  _ = exec.stop(first_run, :kill, 10s)
+  collector.kill(first_run)
 
-  second_run = start(port)
+  second_run = collector.start(port)
   check_verdicts(port, servers)
 
   var technician = Session(port)
@@ -64,5 +62,5 @@ fn main() {
     servers.filter(server => server.verdict.starts_with("FAILED")).map(server => server.serial)
   if read_rework_list(edit technician).sorted() != failed { panic("the rework list is wrong") }
 
-  if exec.stop(second_run, :term, 30s) is not :exited(0) { panic("the server didn't stop cleanly") }
+  collector.stop_cleanly(second_run)
 }

@@ -1,6 +1,6 @@
 #!/usr/bin/env bash
 # The built server goes on serving, and stops cleanly, when its log is a pipe that nobody reads.
-# These refusals log 3 MB, which is more than the pipe and the server's own buffer hold.
+# These bad lines log 3 MB, which is more than the pipe and the server's own buffer hold.
 set -eu
 
 mkfifo log
