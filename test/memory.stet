@@ -1,9 +1,10 @@
-// Runs the built server with little memory, which a scene can't do, until it refuses a result.
+// Runs the built server with little memory, which a scene can't do, until it answers `ERR down`.
 // However much it took in, a clean stop has to save a snapshot, and every verdict has to come back.
 import exec
 import io
 import net
-import ./collector { Expected, Session, check_verdicts }
+import ./collector { Expected, check_verdicts }
+import ./racks { Rack }
 
 // A repeated result comes from this node. It's logged, but a snapshot leaves it out.
 const repeating_node: Str = "only-in-the-log"
@@ -21,33 +22,17 @@ fn start_small(port: net.Port) -> exec.Child {
   collector.start(port, [exec.EnvVar { name: "STET_MEMORY", value: "32M" }])
 }
 
-// Streams one more rack's results, and adds each server whose results were all acknowledged.
-// Returns false if one was refused.
+// Streams one more rack's results, and returns false if there was no room for them all.
 fn report_rack(port: net.Port, load: Load, edit servers: List<Expected>) -> Bool {
-  var session = Session(port), results = ""
-  node = servers.size.zero_pad(load.name_size)
-  serials = List.filled_by(servers_per_rack, i => (servers.size + i).zero_pad(load.name_size))
-  for index, serial in serials {
-    outcome = if index % load.fails_one_in == 0 { "FAIL" } else { "PASS" }
-    results.add("RESULT {serial} memory PASS {node}\n")
-    results.add("RESULT {serial} disk {outcome} {node}\n")
-    results.add("RESULT {serial} memory PASS {repeating_node}\n")
+  rack = Rack {
+    serials: List.filled_by(servers_per_rack, i => (servers.size + i).zero_pad(load.name_size)),
+    node: servers.size.zero_pad(load.name_size),
+    fails_one_in: load.fails_one_in,
+    late_test: "memory",
+    late_node: repeating_node,
   }
 
-  session.socket.add(results)
-  for index, serial in serials {
-    var numbers = List<Text>()
-    for _ in 0..3 {
-      reply = session.read_line()
-      if reply == "ERR down" { return false }
-      numbers.push(reply.strip_prefix("OK ") else panic("a result got a wrong reply"))
-    }
-
-    word = if index % load.fails_one_in == 0 { "FAILED" } else { "PASSED" }
-    servers.push(Expected { serial, verdict: "{word} {numbers[1]} disk {node}" })
-  }
-
-  true
+  rack.stream(port, edit servers)
 }
 
 fn is_repeat_on_disk() -> Bool {
@@ -69,7 +54,7 @@ fn check_and_stop(take server: exec.Child, port: net.Port, servers: [Expected]) 
 fn fill(port: net.Port, load: Load) {
   var servers = List<Expected>(), has_room = true
   first_run = start_small(port)
-  if not report_rack(port, load, edit servers) { panic("the first rack was refused") }
+  if not report_rack(port, load, edit servers) { panic("there was no room for the first rack") }
   if not is_repeat_on_disk() { panic("a repeat wasn't logged") }
   check_and_stop(first_run, port, servers)
 
@@ -82,9 +67,7 @@ fn fill(port: net.Port, load: Load) {
     check_and_stop(server, port, servers)
   }
 
-  if servers.size < 10_000 {
-    panic("the server refused results long before memory was full")
-  }
+  if servers.size < 10_000 { panic("results got ERR down long before memory was full") }
 
   check_and_stop(start_small(port), port, servers)
 }

@@ -3,36 +3,24 @@
 import net
 import tasks
 import ./collector { Expected, Session, check_verdicts }
+import ./racks { Rack }
 
 const node_count = 500
 const servers_per_node = 200
 
 // Every tenth server fails its disk test, and then passes it too late.
 fn run_node(port: net.Port, node: Int) -> List<Expected> {
-  var session = Session(port), expected = List<Expected>()
-  name = node.zero_pad(64)
-  serials = List.filled_by(servers_per_node, i => (node * servers_per_node + i).zero_pad(64))
-
-  var results = ""
-  for index, serial in serials {
-    results.add("RESULT {serial} memory PASS {name}\n")
-    results.add("RESULT {serial} disk {if index % 10 == 0 { "FAIL" } else { "PASS" }} {name}\n")
-    results.add("RESULT {serial} disk PASS {name}\n")
+  rack = Rack {
+    serials: List.filled_by(servers_per_node, i => (node * servers_per_node + i).zero_pad(64)),
+    node: node.zero_pad(64),
+    fails_one_in: 10,
+    late_test: "disk",
+    late_node: node.zero_pad(64),
   }
 
-  session.socket.add(results)
-  for index, serial in serials {
-    numbers = List.filled_by(3, _ => read_acknowledgment(edit session))
-    word = if index % 10 == 0 { "FAILED" } else { "PASSED" }
-    expected.push(Expected { serial, verdict: "{word} {numbers[1]} disk {name}" })
-  }
-
-  expected
-}
-
-fn read_acknowledgment(edit session: Session) -> Int {
-  line = session.read_line()
-  line.strip_prefix("OK ")?.to_int() else panic("a result wasn't acknowledged")
+  var servers = List<Expected>()
+  if not rack.stream(port, edit servers) { panic("a result wasn't acknowledged") }
+  servers
 }
 
 fn read_rework_list(edit session: Session) -> List<Text> {
