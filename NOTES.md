@@ -12,7 +12,7 @@
 9. A result, an opening or a clearing that was acknowledged is never lost, even if the power fails.
 10. A result is recorded only if every earlier one on its connection is, so a pass never overtakes a failure that was sent before it.
 11. The answers given to concurrent askers fit some one-at-a-time order of the results, openings and clearings.
-12. A client that keeps reading, and catches up within five minutes, gets every reply up to and including its error. The exceptions are a stop, and a client that reads so slowly that TCP shows no progress for a minute, which is closed as one that doesn't read.
+12. A client that keeps reading, and catches up within five minutes, gets every reply up to and including its error. The exceptions are a stop, and a client that reads so slowly that TCP shows no progress. Like one that doesn't read, that client is closed after one to two minutes.
 
 ## Other rules
 - Every failure counts. One that arrives after a pass fails the burn-in, so "passed" means "passed on what has arrived so far". So does one of a test that isn't required, so that a misspelled test name can't hide it.

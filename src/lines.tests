@@ -42,7 +42,7 @@ test "a line of 1,025 bytes isn't run, however it arrives" {
   })
 }
 
-test "a line that never ends is refused once it's too long" {
+test "a line that never ends gets ERR bad once it's too long" {
   with_server(() => {
     reply = write_bytes("node", "x".repeat(1_025), 1s)
     expect reply.bytes() == "ERR bad\n" and reply.is_closed()

@@ -1,5 +1,5 @@
-// A slow, plain model, written from the words of SPEC.md and of the tickets. It keeps every result
-// and opening, reads them all for each answer, and calls nothing of the program's.
+// A slow, plain model, written from the words of the rules and not from the code. It keeps every
+// result and opening, reads them all for each answer, and calls nothing of the program's.
 import sim
 
 // There are few of each, so that generated results often overlap. `fan` isn't usually required.
